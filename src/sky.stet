@@ -1,0 +1,96 @@
+// Where the satellites are, and which of them a terminal can see.
+//
+// Positions are in kilometers from the Earth's center, on axes that turn with it: x points to
+// longitude 0 on the equator, and z to the north pole. The Earth is a sphere, and orbits are
+// circles.
+import vectors { vec3 }
+import extra/space
+
+const earth_radius_km = 6371.0
+const earth_gravity = 398_600.4418  // GM, in km³/s².
+const earth_spin = 7.292115e-5      // In radians per second.
+
+type Vector = vectors.Vec3<F64>
+
+// Much further out, the Sun would pull a satellite away from the Earth.
+pub type Altitude = F64 where 0 < it <= 1_000_000, "must be above 0 and at most 1,000,000"
+pub type Inclination = F64 where 0 <= it <= 180, "must be from 0 to 180"
+pub type Angle = F64 where -360 <= it <= 360, "must be from -360 to 360"
+pub type Latitude = F64 where -90 <= it <= 90, "must be from -90 to 90"
+pub type Longitude = F64 where -180 <= it <= 180, "must be from -180 to 180"
+pub type MinElevation = F64 where 0 <= it <= 90, "must be from 0 to 90"
+
+// A satellite's orbit, as it is when the run starts.
+pub data Orbit {
+  altitude_km: Altitude,
+  inclination_deg: Inclination,
+  node_deg: Angle,   // The longitude where the orbit crosses the equator going north.
+  phase_deg: Angle,  // How far past that crossing the satellite is.
+}
+
+fn Orbit.position(self, time: Duration) -> Vector {
+  seconds = time.float_seconds()
+  radius = earth_radius_km + @altitude_km
+  phase = @phase_deg.to_radians() + (earth_gravity / radius.powi(3)).sqrt() * seconds
+
+  // The orbit's plane stays still while the Earth turns east below it.
+  node = @node_deg.to_radians() - earth_spin * seconds
+  rotation = space.Quat.from_euler(:zxz, node, @inclination_deg.to_radians(), phase)
+  rotation.rotate(vec3(radius, 0, 0))
+}
+
+// The place where a terminal stands.
+pub type Site { up: Vector }
+
+pub fn Site.new(latitude_deg: Latitude, longitude_deg: Longitude) -> Site {
+  rotation = space.Quat.from_euler(:zyx, longitude_deg.to_radians(), -latitude_deg.to_radians(), 0)
+  Site { up: rotation.rotate(vec3(1.0, 0, 0)) }
+}
+
+// Returns how far above the site's horizon a point is, in degrees.
+fn Site.elevation_deg(self, point: Vector) -> F64 {
+  90 - space.angle_between(@up, point - @up * earth_radius_km).to_degrees()
+}
+
+// This is far cheaper than an angle, and rules out all but a few satellites in a hundred.
+fn Site.has_above_horizon(self, point: Vector) -> Bool { point.dot(@up) > earth_radius_km }
+
+// A satellite as a terminal sees it.
+pub data Sighting { satellite: Size, elevation_deg: F64, is_rising: Bool }
+
+// All the satellites at one time.
+pub type Sky { positions: List<Vector>, a_second_later: List<Vector>, min_elevation_deg: F64 }
+
+pub fn Sky.new(orbits: [Orbit], time: Duration, min_elevation_deg: MinElevation) -> Sky {
+  Sky {
+    positions: orbits.map(orbit => orbit.position(time)),
+    a_second_later: orbits.map(orbit => orbit.position(time + 1s)),
+    min_elevation_deg,
+  }
+}
+
+// Whether the satellite is above the minimum elevation from the site.
+pub fn Sky.is_visible(self, site: Site, satellite: Size) -> Bool {
+  position = @positions[satellite]
+  site.has_above_horizon(position) and site.elevation_deg(position) > @min_elevation_deg
+}
+
+// Returns the visible satellites, best first. One that's rising comes before one that's setting,
+// since it should stay up for longer, and after that the higher one is better.
+pub fn Sky.visible_from(self, site: Site) -> List<Sighting> {
+  claim every seen in result {
+    seen.satellite < @positions.size
+      and site.elevation_deg(@positions[seen.satellite]) > @min_elevation_deg
+  }
+
+  var sightings = List<Sighting>()
+  for satellite in 0..@positions.size {
+    if not @is_visible(site, satellite) { continue }
+    elevation_deg = site.elevation_deg(@positions[satellite])
+    is_rising = site.elevation_deg(@a_second_later[satellite]) > elevation_deg
+    sightings.push(Sighting { satellite, elevation_deg, is_rising })
+  }
+
+  sightings.sort_by(seen => (not seen.is_rising, -seen.elevation_deg))
+  sightings
+}

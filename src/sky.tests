@@ -1,0 +1,89 @@
+import math { pi }
+
+fn over_equator(longitude_deg: Angle) -> Orbit {
+  Orbit { altitude_km: 550, inclination_deg: 0, node_deg: 0, phase_deg: longitude_deg }
+}
+
+fn is_near(a: F64, b: F64, tolerance: F64) -> Bool { (a - b).abs() <= tolerance }
+
+// Finds an elevation by spherical trigonometry, from the point on the ground below the satellite.
+fn textbook_elevation(orbit: Orbit, seconds: F64, latitude_deg: F64, longitude_deg: F64) -> F64 {
+  radius = 6371 + orbit.altitude_km
+  period = 2 * pi * (radius * radius * radius / 398_600.4418).sqrt()
+  along = orbit.phase_deg.to_radians() + 2 * pi * seconds / period
+  tilt = orbit.inclination_deg.to_radians()
+  ground_latitude = (tilt.sin() * along.sin()).asin()
+  ground_longitude = orbit.node_deg.to_radians()
+    + (tilt.cos() * along.sin()).atan2(along.cos())
+    - 2 * pi * seconds / 86_164.1
+
+  latitude = latitude_deg.to_radians()
+  apart = ground_longitude - longitude_deg.to_radians()
+  cos_arc =
+    latitude.sin() * ground_latitude.sin() + latitude.cos() * ground_latitude.cos() * apart.cos()
+  sin_arc = max(1 - cos_arc * cos_arc, 0).sqrt()
+  (cos_arc - 6371 / radius).atan2(sin_arc).to_degrees()
+}
+
+type LowAltitude = Int where 160 <= it <= 2000
+
+test "elevations match the textbook's formula" (
+  altitude: LowAltitude,
+  inclination_deg: Inclination,
+  node_deg: Angle,
+  phase_deg: Angle,
+  latitude: Latitude,
+  longitude: Longitude,
+  seconds: u16,
+) {
+  orbit = Orbit { altitude_km: F64(altitude), inclination_deg, node_deg, phase_deg }
+  found = Site(latitude, longitude).elevation_deg(orbit.position(1s * Int(seconds)))
+  expect is_near(found, textbook_elevation(orbit, F64(seconds), latitude, longitude), 0.001)
+}
+
+test "every satellite above the minimum is seen, and no other" (
+  latitude: Latitude,
+  longitude: Longitude,
+  minimum: MinElevation,
+  seconds: u16,
+) {
+  orbits = List.filled_by(200, n => {
+    Orbit {
+      altitude_km: 1200,
+      inclination_deg: 80,
+      node_deg: F64(n / 20 * 36),
+      phase_deg: F64(n % 20 * 18),
+    }
+  })
+
+  seen = Sky(orbits, 1s * Int(seconds), minimum).visible_from(Site(latitude, longitude))
+  for satellite, orbit in orbits {
+    elevation = textbook_elevation(orbit, F64(seconds), latitude, longitude)
+    if is_near(elevation, minimum, 0.001) { continue }  // Rounding decides this one.
+    expect seen.count(each => each.satellite == satellite)
+      == if elevation > minimum { 1 } else { 0 }
+  }
+}
+
+test "a geostationary satellite stays overhead" {
+  orbit = Orbit { altitude_km: 35_793.2, inclination_deg: 0, node_deg: 30, phase_deg: 45 }
+  expect is_near(Site(0, 75).elevation_deg(orbit.position(each(0s, 7h, 24h))), 90, 0.01)
+}
+
+test "a polar satellite reaches the north pole a quarter of an orbit after its node" {
+  orbit = Orbit { altitude_km: 550, inclination_deg: 90, node_deg: 10, phase_deg: 0 }
+  expect is_near(Site(90, 0).elevation_deg(orbit.position(1432.5s)), 90, 0.1)
+}
+
+test "a satellite exactly at the minimum isn't above it" {
+  expect Sky([over_equator(0)], 0s, 90).visible_from(Site(0, 0)).is_empty()
+  expect Sky([over_equator(0)], 0s, 89.9).visible_from(Site(0, 0)).size == 1
+}
+
+test "rising satellites come first, then higher ones, and a tie goes by the input's order" {
+  // They move east, so those to the west are rising.
+  orbits = [6.0, -8, 1, 90, -3, -8].map(longitude => over_equator(longitude))
+  seen = Sky(orbits, 0s, 10).visible_from(Site(0, 0))
+  expect seen.map(each => each.satellite) == [4, 1, 5, 2, 0]
+  expect seen.map(each => each.is_rising) == [true, true, true, false, false]
+}
