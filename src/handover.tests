@@ -1,0 +1,81 @@
+import cores
+import ./helpers { connected_count, slots_add_up, table_with }
+
+fn leaver(terminal: Size, from: Size, visible: List<Size>) -> Request {
+  Request { terminal, leaving: from, visible, needed_since: 1m }
+}
+
+fn waiter(terminal: Size, visible: List<Size>, since: Duration = 0s) -> Request {
+  Request { terminal, leaving: none, visible, needed_since: since }
+}
+
+// Settles the requests among four satellites that have one slot each.
+fn outcomes(links: [Size?], requests: [Request]) -> List<(Size, Outcome)> {
+  with Beams = table_with(links, satellites: 4, slots: 1) {
+    settle(requests).map(event => (event.terminal, event.outcome))
+  }
+}
+
+test "a terminal moves to the best satellite that has room" {
+  expect outcomes([0, 1], [leaver(0, 0, [1, 3, 2])]) == [(0, :handed_over(0, 3))]
+}
+
+test "a terminal waits for another's handover to make room" {
+  expect outcomes([0, 1], [leaver(0, 0, [1]), leaver(1, 1, [2])])
+    == [(1, :handed_over(1, 2)), (0, :handed_over(0, 1))]
+}
+
+test "a terminal that sees nothing frees its slot in time for another's handover" {
+  expect outcomes([0, 1], [leaver(0, 0, [1]), leaver(1, 1, [])])
+    == [(1, :lost(1, :none_in_view)), (0, :handed_over(0, 1)), (1, :refused(:none_in_view))]
+}
+
+test "a terminal is dropped if all that it sees is full" {
+  expect outcomes([0, 1], [leaver(0, 0, [1])])
+    == [(0, :lost(0, :no_free_slot)), (0, :refused(:no_free_slot))]
+}
+
+test "if two terminals need each other's slots, one is dropped and then connects again" {
+  expect outcomes([0, 1], [leaver(0, 0, [1]), leaver(1, 1, [0])])
+    == [(0, :lost(0, :no_free_slot)), (1, :handed_over(1, 0)), (0, :connected(1))]
+}
+
+test "a handover comes before a new connection" {
+  expect outcomes([none, 0], [waiter(0, [1]), leaver(1, 0, [1])])
+    == [(1, :handed_over(0, 1)), (0, :refused(:no_free_slot))]
+}
+
+test "the longest wait gets the free slot" {
+  expect outcomes([none, none], [waiter(0, [2], since: 20s), waiter(1, [2], since: 10s)])
+    == [(1, :connected(2)), (0, :refused(:no_free_slot))]
+}
+
+test "of three terminals that race for the last slot, one gets it and the others keep theirs"
+    with Beams = table_with([0, 1, 2], satellites: 4, slots: 1) {
+  racers = List.filled_by(3, n => leaver(n, n, [3]))
+
+  // If a handover could be seen halfway, there would be two connected terminals.
+  found = always(
+    () => slots_add_up(Beams.snapshot()) and connected_count(Beams.snapshot()) == 3,
+    () => {
+      simulate(only: [], () => cores.map(racers, request => claim_slot(request, :keep)))
+    },
+  )
+
+  expect found.count(each => each == 3) == 1
+  for terminal, link in Beams.snapshot().links { expect link == (found[terminal] else terminal) }
+}
+
+test "a newcomer only gets a terminal's old slot once that terminal has its new one"
+    with Beams = table_with([0, none, none], satellites: 2, slots: 1) {
+  racers = [leaver(0, 0, [1]), waiter(1, [0]), waiter(2, [1])]
+  always(
+    () => slots_add_up(Beams.snapshot()) and Beams.snapshot().links[0] is not none,
+    () => {
+      simulate(only: [], () => { _ = cores.map(racers, request => claim_slot(request, :keep)) })
+    },
+  )
+
+  endings: List<List<Size?>> = [[1, 0, none], [1, none, none], [0, none, 1]]
+  expect endings.has(Beams.snapshot().links)
+}
