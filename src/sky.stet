@@ -55,9 +55,6 @@ fn Site.elevation_deg(self, point: Vector) -> F64 {
 // This is far cheaper than an angle, and rules out all but a few satellites in a hundred.
 fn Site.has_above_horizon(self, point: Vector) -> Bool { point.dot(@up) > earth_radius_km }
 
-// A satellite as a terminal sees it.
-pub data Sighting { satellite: Size, elevation_deg: F64, is_rising: Bool }
-
 // All the satellites at one time.
 pub type Sky { positions: List<Vector>, a_second_later: List<Vector>, min_elevation_deg: F64 }
 
@@ -69,28 +66,34 @@ pub fn Sky.new(orbits: [Orbit], time: Duration, min_elevation_deg: MinElevation)
   }
 }
 
+// Returns how far above the site's horizon the satellite is, in degrees.
+pub fn Sky.elevation_deg(self, site: Site, satellite: Size) -> F64 {
+  site.elevation_deg(@positions[satellite])
+}
+
 // Whether the satellite is above the minimum elevation from the site.
 pub fn Sky.is_visible(self, site: Site, satellite: Size) -> Bool {
-  position = @positions[satellite]
-  site.has_above_horizon(position) and site.elevation_deg(position) > @min_elevation_deg
+  claim if result { @elevation_deg(site, satellite) > @min_elevation_deg }
+
+  site.has_above_horizon(@positions[satellite])
+    and @elevation_deg(site, satellite) > @min_elevation_deg
 }
 
 // Returns the visible satellites, best first. One that's rising comes before one that's setting,
 // since it should stay up for longer, and after that the higher one is better.
-pub fn Sky.visible_from(self, site: Site) -> List<Sighting> {
-  claim every seen in result {
-    seen.satellite < @positions.size
-      and site.elevation_deg(@positions[seen.satellite]) > @min_elevation_deg
-  }
+pub fn Sky.visible_from(self, site: Site) -> List<Size> {
+  claim every satellite in result { satellite < @positions.size and @is_visible(site, satellite) }
 
   var sightings = List<Sighting>()
   for satellite in 0..@positions.size {
     if not @is_visible(site, satellite) { continue }
-    elevation_deg = site.elevation_deg(@positions[satellite])
+    elevation_deg = @elevation_deg(site, satellite)
     is_rising = site.elevation_deg(@a_second_later[satellite]) > elevation_deg
     sightings.push(Sighting { satellite, elevation_deg, is_rising })
   }
 
   sightings.sort_by(seen => (not seen.is_rising, -seen.elevation_deg))
-  sightings
+  sightings.map(seen => seen.satellite)
 }
+
+type Sighting { satellite: Size, elevation_deg: F64, is_rising: Bool }

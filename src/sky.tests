@@ -1,29 +1,10 @@
-import math { pi }
+import ./helpers { textbook_elevation }
 
 fn over_equator(longitude_deg: Angle) -> Orbit {
   Orbit { altitude_km: 550, inclination_deg: 0, node_deg: 0, phase_deg: longitude_deg }
 }
 
 fn is_near(a: F64, b: F64, tolerance: F64) -> Bool { (a - b).abs() <= tolerance }
-
-// Finds an elevation by spherical trigonometry, from the point on the ground below the satellite.
-fn textbook_elevation(orbit: Orbit, seconds: F64, latitude_deg: F64, longitude_deg: F64) -> F64 {
-  radius = 6371 + orbit.altitude_km
-  period = 2 * pi * (radius * radius * radius / 398_600.4418).sqrt()
-  along = orbit.phase_deg.to_radians() + 2 * pi * seconds / period
-  tilt = orbit.inclination_deg.to_radians()
-  ground_latitude = (tilt.sin() * along.sin()).asin()
-  ground_longitude = orbit.node_deg.to_radians()
-    + (tilt.cos() * along.sin()).atan2(along.cos())
-    - 2 * pi * seconds / 86_164.1
-
-  latitude = latitude_deg.to_radians()
-  apart = ground_longitude - longitude_deg.to_radians()
-  cos_arc =
-    latitude.sin() * ground_latitude.sin() + latitude.cos() * ground_latitude.cos() * apart.cos()
-  sin_arc = max(1 - cos_arc * cos_arc, 0).sqrt()
-  (cos_arc - 6371 / radius).atan2(sin_arc).to_degrees()
-}
 
 type LowAltitude = Int where 160 <= it <= 2000
 
@@ -60,8 +41,7 @@ test "every satellite above the minimum is seen, and no other" (
   for satellite, orbit in orbits {
     elevation = textbook_elevation(orbit, F64(seconds), latitude, longitude)
     if is_near(elevation, minimum, 0.001) { continue }  // Rounding decides this one.
-    expect seen.count(each => each.satellite == satellite)
-      == if elevation > minimum { 1 } else { 0 }
+    expect seen.count(each => each == satellite) == if elevation > minimum { 1 } else { 0 }
   }
 }
 
@@ -83,7 +63,5 @@ test "a satellite exactly at the minimum isn't above it" {
 test "rising satellites come first, then higher ones, and a tie goes by the input's order" {
   // They move east, so those to the west are rising.
   orbits = [6.0, -8, 1, 90, -3, -8].map(longitude => over_equator(longitude))
-  seen = Sky(orbits, 0s, 10).visible_from(Site(0, 0))
-  expect seen.map(each => each.satellite) == [4, 1, 5, 2, 0]
-  expect seen.map(each => each.is_rising) == [true, true, true, false, false]
+  expect Sky(orbits, 0s, 10).visible_from(Site(0, 0)) == [4, 1, 5, 2, 0]
 }

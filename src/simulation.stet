@@ -1,0 +1,75 @@
+// Runs a scenario, one step of time after another.
+import parallel
+import ./beams { Beams, LockedTable }
+import ./groups
+import ./handover { Event, Request }
+import ./sky { MinElevation, Orbit, Site, Sky }
+import ./slots { SlotTable }
+
+pub type Seconds = Duration
+  where it >= 1s and it.round_down(1s) == it, "must be a whole number of seconds, and at least 1s"
+
+pub data Satellite { name: Text, orbit: Orbit }
+pub data Terminal { name: Text, site: Site }
+
+pub data Scenario {
+  satellites: List<Satellite>,
+  terminals: List<Terminal>,
+  slots_per_satellite: Size,
+  min_elevation_deg: MinElevation,
+  duration: Seconds,
+  step: Seconds,
+}
+
+// What happened at one time. A terminal that kept its slot has no event.
+pub data Step {
+  time: Duration,
+  length: Duration,  // The time until the next step, or until the run ends.
+  sky: Sky,
+  events: List<Event>,
+  occupied: List<Size>,  // Each satellite's slots in use, once the step is settled.
+}
+
+// Runs the scenario from a start with no terminal connected, and passes each step to `observe`.
+pub fn run(scenario: Scenario, observe: fn(Step)) {
+  with Beams = empty_table(scenario) { run_steps(scenario, observe) }
+}
+
+fn empty_table(scenario: Scenario) -> LockedTable {
+  table = SlotTable(scenario.satellites.size, scenario.terminals.size, scenario.slots_per_satellite)
+  LockedTable { table }
+}
+
+fn run_steps(scenario: Scenario, observe: fn(Step)) {
+  orbits = scenario.satellites.map(satellite => satellite.orbit)
+  var dropped_at = List<Duration>.filled(scenario.terminals.size, 0s), time = 0s
+  while time < scenario.duration {
+    sky = Sky(orbits, time, scenario.min_elevation_deg)
+    links = Beams.snapshot().links
+    decisions = parallel.filled_by(scenario.terminals.size, terminal => {
+      needed_since = if links[terminal] is none { dropped_at[terminal] } else { time }
+      decide(sky, terminal, scenario.terminals[terminal].site, links[terminal], needed_since)
+    })
+
+    events = groups.settle_in_parallel(decisions.filter_map(decision => decision))
+    for event in events {
+      if event.outcome is :lost(_, _) { dropped_at[event.terminal] = time }
+    }
+
+    length = min(scenario.step, scenario.duration - time)
+    observe(Step { time, length, sky, events, occupied: Beams.snapshot().occupied })
+    time += length
+  }
+}
+
+// Returns the terminal's request for a slot, or none if it can stay where it is.
+fn decide(sky: Sky, terminal: Size, site: Site, link: Size?, needed_since: Duration) -> Request? {
+  claim (result is none) == (link is some(current) and sky.is_visible(site, current))
+  claim if result is some(request) {
+    request.terminal == terminal
+      and every satellite in request.visible { sky.is_visible(site, satellite) }
+  }
+
+  if link is some(satellite) and sky.is_visible(site, satellite) { return none }
+  Request { terminal, leaving: link, visible: sky.visible_from(site), needed_since }
+}

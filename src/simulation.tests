@@ -1,0 +1,190 @@
+import random
+import ./handover { Cause }
+import ./helpers { slots_add_up, textbook_elevation }
+
+// A scenario with terminals crowded under a few planes of satellites, and where they stand.
+data World { scenario: Scenario, places: List<(F64, F64)> }
+
+fn random_world(seed: u64, terminals: Size, slots: Size, duration: Seconds) -> World {
+  var rng = random.new(seed)
+  satellites = List.filled_by(36, n => {
+    orbit = Orbit {
+      altitude_km: 900 + 600 * rng.float(),
+      inclination_deg: 15 * rng.float(),
+      node_deg: 360 * rng.float(),
+      phase_deg: 360 * rng.float(),
+    }
+
+    Satellite { name: "s{n}", orbit }
+  })
+
+  places = List.filled_by(terminals, _ => (40 * rng.float() - 20, 90 * rng.float()))
+  scenario = Scenario {
+    satellites,
+    terminals: places.map(((latitude, longitude)) => Terminal {
+      name: "t",
+      site: Site(latitude, longitude),
+    }),
+    slots_per_satellite: slots,
+    min_elevation_deg: 10,
+    duration,
+    step: 2m,
+  }
+
+  World { scenario, places }
+}
+
+// Follows a run by its events alone, and holds each one to the spec's rules. It does its own
+// geometry, and accepts either answer for a satellite within rounding of the minimum elevation.
+type Auditor { world: World, links: List<Size?>, time: Duration = 0s }
+
+const rounding_deg = 0.001
+
+fn Auditor.new(take world: World) -> Auditor {
+  Auditor { links: List<Size?>.filled(world.places.size, none), world }
+}
+
+fn Auditor.degrees_above_minimum(self, terminal: Size, satellite: Size) -> F64 {
+  (latitude, longitude) = @world.places[terminal]
+  orbit = @world.scenario.satellites[satellite].orbit
+  textbook_elevation(orbit, @time.float_seconds(), latitude, longitude)
+    - @world.scenario.min_elevation_deg
+}
+
+fn Auditor.load(self, satellite: Size) -> Int { @links.count(link => link == satellite) }
+
+fn Auditor.check_claim(edit self, terminal: Size, satellite: Size) {
+  expect @degrees_above_minimum(terminal, satellite) > -rounding_deg
+  expect @load(satellite) < @world.scenario.slots_per_satellite
+  @links[terminal] = satellite
+}
+
+fn Auditor.check_release(edit self, terminal: Size, satellite: Size) {
+  expect @links[terminal] == satellite
+  expect @degrees_above_minimum(terminal, satellite) < rounding_deg
+  @links[terminal] = none
+}
+
+fn Auditor.check_no_slot_is_free(self, terminal: Size, cause: Cause) {
+  var highest = -180.0
+  for satellite in 0..@world.scenario.satellites.size {
+    height = @degrees_above_minimum(terminal, satellite)
+    if height > rounding_deg {
+      expect @load(satellite) == @world.scenario.slots_per_satellite
+    }
+
+    highest = max(highest, height)
+  }
+
+  match cause {
+    :no_free_slot => expect highest > -rounding_deg
+    :none_in_view => expect highest < rounding_deg
+  }
+}
+
+fn Auditor.check(edit self, step: Step) {
+  @time = step.time
+  for event in step.events {
+    terminal = event.terminal
+    match event.outcome {
+      :handed_over(from, to) => {
+        @check_release(terminal, from)
+        @check_claim(terminal, to)
+      }
+      :lost(from, cause) => {
+        @check_no_slot_is_free(terminal, cause)
+        @check_release(terminal, from)
+      }
+      :connected(to) => {
+        expect @links[terminal] is none
+        @check_claim(terminal, to)
+      }
+      :refused(_) => {}
+    }
+  }
+
+  for satellite, used in step.occupied { expect used == @load(satellite) }
+  for terminal, link in @links {
+    causes = step.events.filter_map(event => {
+      if event.terminal == terminal and event.outcome is :refused(cause) { cause } else { none }
+    })
+
+    if link is some(satellite) {
+      expect causes.is_empty() and @degrees_above_minimum(terminal, satellite) > -rounding_deg
+    } else {
+      expect causes.size == 1
+      @check_no_slot_is_free(terminal, causes[0])
+    }
+  }
+}
+
+type FewSlots = Int where 0 <= it <= 5
+
+test "every step of a run keeps the spec's rules" (seed: u64, slots: FewSlots) {
+  world = random_world(seed, terminals: 16, slots, duration: 20m)
+  var auditor = Auditor(world)
+  run(world.scenario, step => auditor.check(step))
+}
+
+test "a long and crowded run has every kind of event, and keeps the rules" {
+  world = random_world(7, terminals: 100, slots: 8, duration: 3h)
+  var auditor = Auditor(world), events = List<Event>()
+  run(world.scenario, step => {
+    auditor.check(step)
+    events.extend(step.events)
+  })
+
+  expect events.any(event => event.outcome is :handed_over(_, _))
+  expect events.any(event => event.outcome is :connected(_))
+  for cause in Cause.all {
+    expect events.any(event => event.outcome is :lost(_, why) and why == cause)
+    expect events.any(event => event.outcome == :refused(cause))
+  }
+}
+
+test "slots always match connected terminals, and the run is the same, however the cores interleave" {
+  scenario = random_world(7, terminals: 16, slots: 2, duration: 12m).scenario
+  var expected = List<Event>(), events = List<Event>()
+  run(scenario, step => expected.extend(step.events))
+
+  with Beams = empty_table(scenario) {
+    always(
+      () => slots_add_up(Beams.snapshot()),
+      () => simulate(only: [], () => run_steps(scenario, step => events.extend(step.events))),
+    )
+  }
+
+  expect events == expected
+}
+
+test "the last step is cut short at the end of the run" {
+  var steps = List<(Duration, Duration)>()
+  scenario = random_world(1, terminals: 0, slots: 1, duration: 5m).scenario
+  run(scenario, step => steps.push((step.time, step.length)))
+  expect steps == [(0m, 2m), (2m, 2m), (4m, 1m)]
+}
+
+test "a terminal that has just been dropped waits behind one that was dropped earlier" {
+  // Three terminals stand together, and each of two satellites, passing in turn, has one slot.
+  orbit = Orbit { altitude_km: 550, inclination_deg: 0, node_deg: 0, phase_deg: 0 }
+  scenario = Scenario {
+    satellites: [0.0, -90].map(phase_deg => Satellite {
+      name: "s",
+      orbit: Orbit { ..orbit, phase_deg },
+    }),
+    terminals: List.filled(3, Terminal { name: "t", site: Site(0, 0) }),
+    slots_per_satellite: 1,
+    min_elevation_deg: 10,
+    duration: 135m,
+    step: 1m,
+  }
+
+  var served = List<Size>()
+  run(scenario, step => {
+    for event in step.events {
+      if event.outcome is :connected(_) { served.push(event.terminal) }
+    }
+  })
+
+  expect served == [0, 1, 2, 0]
+}
