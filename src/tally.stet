@@ -1,0 +1,90 @@
+// Adds up a run's events, by satellite, by terminal and by minute.
+import ./handover { Cause, Event }
+
+pub data SatelliteTotals { handovers_in: Int = 0, handovers_out: Int = 0, peak_slots: Size = 0 }
+
+pub data TerminalTotals {
+  drops: Int = 0,  // How often it lost its slot, or got none at the start.
+  // How long it was dropped for each cause. That's 0s if it got a slot again in the same step.
+  time_dropped: Map<Cause, Duration> = Map(),
+}
+
+// How many terminals were dropped at some step in this minute, and how many of those found every
+// satellite in view full.
+pub data Minute { start: Duration, dropped: Size = 0, no_free_slot: Size = 0 }
+
+pub type Tally {
+  pub readonly satellites: List<SatelliteTotals>,
+  pub readonly terminals: List<TerminalTotals>,
+  minutes: List<Minute> = [],  // Only those with a drop.
+  // The terminals that the last of those minutes has counted, since each counts only once.
+  counted_as_dropped: Set<Size> = Set(),
+  counted_as_no_free_slot: Set<Size> = Set(),
+}
+
+pub fn Tally.new(satellites: Size, terminals: Size) -> Tally {
+  Tally {
+    satellites: List.filled(satellites, SatelliteTotals {}),
+    terminals: List.filled(terminals, TerminalTotals {}),
+  }
+}
+
+// Adds the step that begins at `time`. Steps have to come in order.
+pub fn Tally.add_step(
+  edit self,
+  time: Duration,
+  length: Duration,
+  events: [Event],
+  occupied: [Size],
+) {
+  for event in events {
+    match event.outcome {
+      :connected(_) => {}
+      :handed_over(from, to) => {
+        @satellites[from].handovers_out += 1
+        @satellites[to].handovers_in += 1
+      }
+      :lost(_, cause) => {
+        @terminals[event.terminal].drops += 1
+        @count_as_dropped(event.terminal, cause, time, 0s)
+      }
+      :refused(cause) => {
+        if time == 0s { @terminals[event.terminal].drops += 1 }
+        @count_as_dropped(event.terminal, cause, time, length)
+      }
+    }
+  }
+
+  for satellite, used in occupied {
+    edit totals = @satellites[satellite]
+    totals.peak_slots = max(totals.peak_slots, used)
+  }
+}
+
+fn Tally.count_as_dropped(
+  edit self,
+  terminal: Size,
+  cause: Cause,
+  time: Duration,
+  length: Duration,
+) {
+  @terminals[terminal].time_dropped.get_or_insert(cause, 0s) += length
+
+  start = time.round_down(1m)
+  if @minutes.last()?.start != start {
+    @minutes.push(Minute { start })
+    @counted_as_dropped.clear()
+    @counted_as_no_free_slot.clear()
+  }
+
+  edit minute = @minutes[@minutes.size - 1]
+  if @counted_as_dropped.add(terminal) { minute.dropped += 1 }
+  if cause is :no_free_slot and @counted_as_no_free_slot.add(terminal) { minute.no_free_slot += 1 }
+}
+
+// Returns up to `count` minutes, with the most dropped terminals first. The earlier wins a tie.
+pub fn Tally.worst_minutes(self, count: Size) -> List<Minute> {
+  var ranked = @minutes.sorted_by(minute => -minute.dropped)
+  ranked.truncate(count)
+  ranked
+}
