@@ -5,6 +5,7 @@ import cli
 import io
 import system
 import ./input
+import ./replay
 import ./report
 import ./simulation { Scenario, Seconds }
 import ./sky { MinElevation }
@@ -18,12 +19,16 @@ data Options {
   duration: Seconds = 1h,       // how much time to simulate
   step: Seconds = 10s,          // the time between steps
   worst: MinuteCount = 10,      // how many of the worst minutes to list
+  replay: Text?,                // print this terminal's history in place of the report
 }
 
-type MinuteCount = Size where it >= 1
+type MinuteCount = Int where it >= 1
 
 Options is cli.Cli {
-  orbits as "ORBITS", terminals as "TERMINALS", min_elevation as "--min-elevation DEGREES"
+  orbits as "ORBITS",
+  terminals as "TERMINALS",
+  min_elevation as "--min-elevation DEGREES",
+  replay as "--replay TERMINAL"
 }
 
 // The ways that a run can fail. Each one holds the message for the user.
@@ -44,7 +49,14 @@ fn run(options: Options) {
     step: options.step,
   }
 
-  output = report.report(scenario, options.worst)
+  output = if options.replay is some(name) {
+    terminal = scenario.terminals.find_where(each => each.name == name)
+      else fail Failure.bad_input("{options.terminals.text()} has no terminal named {name}")
+    replay.history(scenario, terminal)
+  } else {
+    report.report(scenario, options.worst)
+  }
+
   io.with_stdout(printer => printer(output)) catch e {
     fail Failure.write_failed("the output is incomplete: {e.text()}")
   }

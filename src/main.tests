@@ -72,6 +72,58 @@ test "with enough slots and coverage, capacity holds and nobody is dropped" with
   })
 }
 
+test "a replay tells one terminal's part in that pass" with scenarios {
+  ann = """
+    00:00:00  connected to A at 90.0°
+    00:03:00  handed over from A to C at 38.3°
+    00:07:00  dropped from C: none in view
+    00:08:00  end of the run
+
+    """
+  bob = """
+    00:00:00  dropped: no free slot
+    00:02:00  connected to B at 26.8°
+    00:07:00  dropped from B: none in view
+    00:08:00  end of the run
+
+    """
+
+  with_tool(() => {
+    expect run_command("{pass} --slots 1 --duration 8m --replay ann")
+      == CommandResult { stdout: ann }
+    expect run_command("{pass} --slots 1 --duration 8m --replay bob")
+      == CommandResult { stdout: bob }
+  })
+}
+
+test "a replay says when the cause of an outage changes" with scenarios {
+  stdout = """
+    00:00:00  dropped: no free slot
+    00:07:00  still dropped: none in view
+    00:09:00  end of the run
+
+    """
+
+  with_tool(() => {
+    expect run_command("{pass} --slots 0 --duration 9m --replay ann") == CommandResult { stdout }
+  })
+}
+
+test "a replay of an unknown terminal is refused" with scenarios {
+  stderr = "handover: terminals.csv has no terminal named cat\n"
+  with_tool(() => {
+    expect run_command("{pass} --slots 1 --replay cat") == CommandResult { exit_code: 2, stderr }
+  })
+}
+
+test "a name can't send control characters to the screen" with scenarios {
+  with_tool(() => {
+    write_file("orbits.csv", orbits.replace("A,", "A\u{1b}[2J,"))
+    output = run_command("{pass} --slots 1 {each("--worst 1", "--replay ann")}").stdout
+    expect output.contains("[2J") and not output.contains("\u{1b}")
+  })
+}
+
 test "a file that's missing or wrong is named, and the exit code is 2" with scenarios {
   with_tool(() => {
     expect run_command("orbits.csv x --slots 1 --min-elevation 25")

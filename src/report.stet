@@ -5,7 +5,7 @@ import ./simulation { Scenario }
 import ./tally { Tally, TerminalTotals }
 
 // The short sections come first, as the other two can have thousands of lines.
-pub fn report(scenario: Scenario, worst_minutes: Size) -> Text {
+pub fn report(scenario: Scenario, worst_minutes: Int) -> Text {
   var tally = Tally(scenario.satellites.size, scenario.terminals.size)
   simulation.run(
     scenario,
@@ -39,7 +39,7 @@ fn summary(scenario: Scenario, tally: Tally) -> Text {
     + unicode.format_table(rows, [:left, :right])
 }
 
-fn minutes_section(tally: Tally, count: Size) -> Text {
+fn minutes_section(tally: Tally, count: Int) -> Text {
   var rows = List<List<Text>>()
   for minute in tally.worst_minutes(count) {
     rows.push([clock_time(minute.start), "{minute.dropped}", "{minute.no_free_slot}"])

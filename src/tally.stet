@@ -83,7 +83,7 @@ fn Tally.count_as_dropped(
 }
 
 // Returns up to `count` minutes, with the most dropped terminals first. The earlier wins a tie.
-pub fn Tally.worst_minutes(self, count: Size) -> List<Minute> {
+pub fn Tally.worst_minutes(self, count: Int) -> List<Minute> {
   var ranked = @minutes.sorted_by(minute => -minute.dropped)
   ranked.truncate(count)
   ranked
