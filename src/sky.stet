@@ -52,17 +52,31 @@ fn Site.elevation_deg(self, point: Vector) -> F64 {
   90 - space.angle_between(@up, point - @up * earth_radius_km).to_degrees()
 }
 
-// This is far cheaper than an angle, and rules out all but a few satellites in a hundred.
-fn Site.has_above_horizon(self, point: Vector) -> Bool { point.dot(@up) > earth_radius_km }
+// Returns how far along a site's vertical, from the Earth's center, a satellite in this orbit is
+// when it's at this elevation. It's further along when it's higher in the sky.
+fn Orbit.height_at_elevation(self, elevation_deg: F64) -> F64 {
+  radius = earth_radius_km + @altitude_km
+  elevation = elevation_deg.to_radians()
+  arc = (earth_radius_km / radius * elevation.cos()).acos() - elevation
+  radius * arc.cos()
+}
 
 // All the satellites at one time.
-pub type Sky { positions: List<Vector>, a_second_later: List<Vector>, min_elevation_deg: F64 }
+pub type Sky {
+  positions: List<Vector>,
+  a_second_later: List<Vector>,
+  min_elevation_deg: F64,
+  // A satellite that's less far than this along a site's vertical is too low. Testing that first is
+  // far cheaper than an angle. It errs on the low side, so that the angle decides close cases.
+  min_heights_km: List<F64>,
+}
 
 pub fn Sky.new(orbits: [Orbit], time: Duration, min_elevation_deg: MinElevation) -> Sky {
   Sky {
     positions: orbits.map(orbit => orbit.position(time)),
     a_second_later: orbits.map(orbit => orbit.position(time + 1s)),
     min_elevation_deg,
+    min_heights_km: orbits.map(orbit => orbit.height_at_elevation(min_elevation_deg) - 0.01),
   }
 }
 
@@ -75,7 +89,7 @@ pub fn Sky.elevation_deg(self, site: Site, satellite: Size) -> F64 {
 pub fn Sky.is_visible(self, site: Site, satellite: Size) -> Bool {
   claim if result { @elevation_deg(site, satellite) > @min_elevation_deg }
 
-  site.has_above_horizon(@positions[satellite])
+  @positions[satellite].dot(site.up) > @min_heights_km[satellite]
     and @elevation_deg(site, satellite) > @min_elevation_deg
 }
 

@@ -65,3 +65,14 @@ test "rising satellites come first, then higher ones, and a tie goes by the inpu
   orbits = [6.0, -8, 1, 90, -3, -8].map(longitude => over_equator(longitude))
   expect Sky(orbits, 0s, 10).visible_from(Site(0, 0)) == [4, 1, 5, 2, 0]
 }
+
+test "the cheap test never hides a satellite that's just above the minimum" (
+  altitude_km: Altitude,
+  phase_deg: Angle,
+  latitude: Latitude,
+) {
+  orbits = [Orbit { altitude_km, inclination_deg: 0, node_deg: 0, phase_deg: phase_deg / 10 }]
+  site = Site(latitude / 10, 0)
+  minimum = MinElevation.of(Sky(orbits, 0s, 0).elevation_deg(site, 0) - 1e-9) else return
+  expect Sky(orbits, 0s, minimum).is_visible(site, 0)
+}
