@@ -28,5 +28,10 @@ expect_text out 'Beam capacity ran out'
 expect_exit 2 "$PROGRAM" orbits.csv missing --slots 1 --min-elevation 10
 expect_text err 'no such file or folder'
 
+if [ -w /dev/full ]; then
+  expect_exit 3 sh -c '"$PROGRAM" orbits.csv terminals.csv --slots 1 --min-elevation 10 > /dev/full'
+  expect_text err 'the output is incomplete'
+fi
+
 expect_exit 0 "$PROGRAM" --help
 expect_text out usage
