@@ -70,6 +70,7 @@ pub type Sky {
   // far cheaper than an angle. It errs on the low side, so that the angle decides close cases.
   min_heights_km: List<F64>,
 }
+  claim @a_second_later.size == @positions.size and @min_heights_km.size == @positions.size
 
 pub fn Sky.new(orbits: [Orbit], time: Duration, min_elevation_deg: MinElevation) -> Sky {
   Sky {
@@ -97,9 +98,16 @@ pub fn Sky.is_visible(self, site: Site, satellite: Size) -> Bool {
 // since it should stay up for longer, and after that the higher one is better.
 pub fn Sky.visible_from(self, site: Site) -> List<Size> {
   claim every satellite in result { satellite < @positions.size and @is_visible(site, satellite) }
+  claim every satellite in 0..@positions.size {
+    if @is_visible(site, satellite) { result.has(satellite) }
+  }
 
   var sightings = List<Sighting>()
   for satellite in 0..@positions.size {
+    invariant every earlier in 0..satellite {
+      if @is_visible(site, earlier) { sightings.any(seen => seen.satellite == earlier) }
+    }
+
     if not @is_visible(site, satellite) { continue }
     elevation_deg = @elevation_deg(site, satellite)
     is_rising = site.elevation_deg(@a_second_later[satellite]) > elevation_deg
