@@ -17,7 +17,7 @@
 ## Other rules
 - A run starts with no terminal connected. Steps are at 0, one step, two steps and so on, before the duration ends. Both are whole seconds.
 - Nothing is seen between steps. A terminal keeps its satellite until the first step at which that's no longer above the minimum elevation, and exactly at the minimum isn't above it.
-- A terminal prefers a rising satellite to a setting one, then the higher one, then the earlier in the file. It takes the best one that has a free slot.
+- A terminal prefers a rising satellite to a setting one, then the higher one, then the earlier in the file. It takes the best one that has a free slot. A satellite is rising if it will be higher a second later.
 - Nobody is moved off a visible satellite to make room. So "ran out" means that a terminal found no free slot under these rules, though a central planner might have fitted it in.
 - Handovers come before new connections, and go in the file's order. A terminal waits while other handovers might still make room, and then has one last try before it gives up its slot.
 - Dropped terminals try again at every step, the longest dropped first, and then in the file's order.

@@ -109,6 +109,63 @@ test "a replay says when the cause of an outage changes" with scenarios {
   })
 }
 
+// E starts over ann and moves east, and W starts over bob and moves west. Five minutes later they
+// have changed places, so each terminal needs the other's slot.
+fn write_crossing(more_terminals: Str = "") {
+  write_file(
+    "orbits.csv",
+    "name,altitude_km,inclination_deg,node_deg,phase_deg\nE,550,0,0,0\nW,550,180,20,0\n",
+  )
+  write_file(
+    "terminals.csv",
+    "name,latitude_deg,longitude_deg\nann,0,0\nbob,0,20\n{more_terminals}",
+  )
+}
+
+const crossing = "orbits.csv terminals.csv --slots 1 --min-elevation 25 --step 5m --duration 6m"
+
+test "a drop that lasts no time counts in every part of the report" with scenarios {
+  stdout = """
+    Beam capacity ran out in 00:06:00
+    satellites           2
+    slots per satellite  1
+    terminals            2
+    handovers            1
+    terminals dropped    1
+      with no free slot  1
+      with none in view  0
+
+    Worst minutes
+    minute    dropped  no free slot
+    00:05:00        1             1
+
+    Handovers per satellite
+    satellite  in  out  peak slots
+    E           1    0           1
+    W           0    1           1
+
+    Dropped terminals
+    terminal  drops  no free slot  none in view
+    ann           1      00:00:00             -
+
+    """
+
+  with_tool(() => {
+    write_crossing()
+    expect run_command(crossing) == CommandResult { stdout }
+  })
+}
+
+test "a slot goes to a terminal that was waiting, and not to one that lost its own in that step"
+    with scenarios {
+  with_tool(() => {
+    write_crossing(more_terminals: "cat,0,0\n")
+    expect run_command("{crossing} --replay cat").stdout.contains("00:05:00  connected to W")
+    expect run_command("{crossing} --replay ann").stdout
+      .ends_with("00:05:00  dropped from E: no free slot\n00:06:00  end of the run\n")
+  })
+}
+
 test "a replay of an unknown terminal is refused" with scenarios {
   stderr = "handover: terminals.csv has no terminal named cat\n"
   with_tool(() => {

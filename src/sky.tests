@@ -66,6 +66,12 @@ test "rising satellites come first, then higher ones, and a tie goes by the inpu
   expect Sky(orbits, 0s, 10).visible_from(Site(0, 0)) == [4, 1, 5, 2, 0]
 }
 
+test "a satellite is rising until the last second before its highest point" {
+  // They move 0.059° a second, so the first has just passed overhead, and the third is 1.2 s short.
+  orbits = [0.01, -3, -0.07].map(longitude => over_equator(longitude))
+  expect Sky(orbits, 0s, 10).visible_from(Site(0, 0)) == [2, 1, 0]
+}
+
 test "the cheap test never hides a satellite that's just above the minimum" (
   altitude_km: Altitude,
   phase_deg: Angle,
