@@ -1,6 +1,8 @@
 import math { pi }
+import random
 import ./beams { LockedTable }
-import ./sky { Orbit }
+import ./simulation { Satellite, Scenario, Seconds, Terminal }
+import ./sky { Orbit, Site }
 import ./slots { SlotTable }
 
 // Returns a table in which each terminal holds a slot on the satellite that's listed for it.
@@ -43,4 +45,56 @@ pub fn textbook_elevation(
     latitude.sin() * ground_latitude.sin() + latitude.cos() * ground_latitude.cos() * apart.cos()
   sin_arc = max(1 - cos_arc * cos_arc, 0).sqrt()
   (cos_arc - 6371 / radius).atan2(sin_arc).to_degrees()
+}
+
+// A scenario with terminals crowded under a few planes of satellites, and where they stand.
+pub data World { scenario: Scenario, places: List<(F64, F64)> }
+
+pub fn random_world(seed: u64, terminals: Size, slots: Size, duration: Seconds) -> World {
+  var rng = random.new(seed)
+  satellites = List.filled_by(36, n => {
+    orbit = Orbit {
+      altitude_km: 900 + 600 * rng.float(),
+      inclination_deg: 15 * rng.float(),
+      node_deg: 360 * rng.float(),
+      phase_deg: 360 * rng.float(),
+    }
+
+    Satellite { name: "s{n}", orbit }
+  })
+
+  places = List.filled_by(terminals, _ => (40 * rng.float() - 20, 90 * rng.float()))
+  scenario = Scenario {
+    satellites,
+    terminals: places.map(((latitude, longitude)) => Terminal {
+      name: "t",
+      site: Site(latitude, longitude),
+    }),
+    slots_per_satellite: slots,
+    min_elevation_deg: 10,
+    duration,
+    step: 2m,
+  }
+
+  World { scenario, places }
+}
+
+// A world whose seed chooses the options too. Its steps needn't fit the minutes or the duration,
+// and half of its satellites go west, so that terminals come to need each other's slots.
+pub fn varied_world(seed: u64) -> World {
+  var rng = random.new(seed)
+  steps = [25s, 40s, 1m, 90s, 5m, 7m]
+  step = steps[rng.below(steps.size)]
+  duration = step * (5 + rng.below(15)) + 1s * (1 + rng.below(step.seconds()))
+  var world = random_world(seed, terminals: 8 + rng.below(20), slots: 1 + rng.below(3), duration)
+  world.scenario.step = step
+  world.scenario.min_elevation_deg = 20 * rng.float()
+  for index, edit terminal in world.scenario.terminals { terminal.name = "t{index}" }
+  for index, edit satellite in world.scenario.satellites {
+    if index % 2 == 1 {
+      satellite.orbit.inclination_deg = 180 - satellite.orbit.inclination_deg
+    }
+  }
+
+  world
 }

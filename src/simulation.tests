@@ -1,38 +1,6 @@
-import random
 import ./handover { Cause }
-import ./helpers { slots_add_up, textbook_elevation }
-
-// A scenario with terminals crowded under a few planes of satellites, and where they stand.
-data World { scenario: Scenario, places: List<(F64, F64)> }
-
-fn random_world(seed: u64, terminals: Size, slots: Size, duration: Seconds) -> World {
-  var rng = random.new(seed)
-  satellites = List.filled_by(36, n => {
-    orbit = Orbit {
-      altitude_km: 900 + 600 * rng.float(),
-      inclination_deg: 15 * rng.float(),
-      node_deg: 360 * rng.float(),
-      phase_deg: 360 * rng.float(),
-    }
-
-    Satellite { name: "s{n}", orbit }
-  })
-
-  places = List.filled_by(terminals, _ => (40 * rng.float() - 20, 90 * rng.float()))
-  scenario = Scenario {
-    satellites,
-    terminals: places.map(((latitude, longitude)) => Terminal {
-      name: "t",
-      site: Site(latitude, longitude),
-    }),
-    slots_per_satellite: slots,
-    min_elevation_deg: 10,
-    duration,
-    step: 2m,
-  }
-
-  World { scenario, places }
-}
+import ./helpers { World, random_world, slots_add_up, textbook_elevation, varied_world }
+import ./model
 
 // Follows a run by its events alone, and holds each one to the spec's rules. It does its own
 // geometry, and accepts either answer for a satellite within rounding of the minimum elevation.
@@ -140,6 +108,24 @@ test "a long and crowded run has every kind of event, and keeps the rules" {
     expect events.any(event => event.outcome is :lost(_, why) and why == cause)
     expect events.any(event => event.outcome == :refused(cause))
   }
+}
+
+fn check_slots_against_model(seed: u64) {
+  world = varied_world(seed)
+  var held = List<(Duration, List<Size?>)>()
+  with Beams = empty_table(world.scenario) {
+    run_steps(world.scenario, step => held.push((step.time, Beams.snapshot().links)))
+  }
+
+  expect held == model.run(world).map(frame => (frame.time, frame.after))
+}
+
+test "after every step, each terminal holds the slot that the plain model gives it" (seed: u64) {
+  check_slots_against_model(seed)
+}
+
+test "the slots match the model's in eventful runs" {
+  check_slots_against_model(each(model.eventful_seeds))
 }
 
 test "slots always match connected terminals, and the run is the same, however the cores interleave" {

@@ -1,0 +1,141 @@
+// A slow, plain version of a run, written from NOTES.md, for other tests to compare with. It has
+// one queue, no events and the textbook's geometry. Keep it from calling the code that it checks.
+//
+// The two geometries differ by under a millionth of a degree, which is too little to decide a
+// choice in a random world.
+import ./handover { Cause }
+import ./helpers { World, textbook_elevation, varied_world }
+
+// Who held which slot at one step. Each list has an item for each terminal.
+pub data Frame {
+  time: Duration,
+  length: Duration,
+  in_view: List<List<Size>>,  // Best first.
+  before: List<Size?>,
+  after: List<Size?>,
+  gave_up: List<Bool>,  // It lost its slot in this step, though it may have another by the end.
+}
+
+// Why the terminal was without a slot at some point in this step, if it was.
+pub fn Frame.dropped_for(self, terminal: Size) -> Cause? {
+  if @after[terminal] is not none and not @gave_up[terminal] { return none }
+  if @in_view[terminal].is_empty() { :none_in_view } else { :no_free_slot }
+}
+
+pub fn Frame.is_handover(self, terminal: Size) -> Bool {
+  @before[terminal] is not none and @after[terminal] != @before[terminal] and not @gave_up[terminal]
+}
+
+pub fn run(world: World) -> List<Frame> {
+  scenario = world.scenario
+  count = world.places.size
+  var frames = List<Frame>(), links = List<Size?>.filled(count, none)
+  for second in 0..scenario.duration.seconds() {
+    if second % scenario.step.seconds() != 0 { continue }
+    time = 1s * second
+    var frame = Frame {
+      time,
+      length: min(scenario.step, scenario.duration - time),
+      in_view: List.filled_by(count, terminal => in_view(world, time, terminal)),
+      before: links,
+      after: links,
+      gave_up: List.filled(count, false),
+    }
+
+    frame.hand_over(scenario.slots_per_satellite)
+    frame.connect(scenario.slots_per_satellite, earlier: frames)
+    links = frame.after
+    frames.push(frame)
+  }
+
+  frames
+}
+
+pub fn elevation(world: World, time: Duration, terminal: Size, satellite: Size) -> F64 {
+  (latitude, longitude) = world.places[terminal]
+  orbit = world.scenario.satellites[satellite].orbit
+  textbook_elevation(orbit, time.float_seconds(), latitude, longitude)
+}
+
+fn in_view(world: World, time: Duration, terminal: Size) -> List<Size> {
+  var rising = List<Size>(), setting = List<Size>()
+  for satellite in 0..world.scenario.satellites.size {
+    now = elevation(world, time, terminal, satellite)
+    if now <= world.scenario.min_elevation_deg { continue }
+    is_rising = elevation(world, time + 1s, terminal, satellite) > now
+    if is_rising { rising.push(satellite) } else { setting.push(satellite) }
+  }
+
+  rising.sort_by(satellite => -elevation(world, time, terminal, satellite))
+  setting.sort_by(satellite => -elevation(world, time, terminal, satellite))
+  rising + setting
+}
+
+// Returns whether the terminal found a free slot.
+fn Frame.take_best(edit self, terminal: Size, slots: Size) -> Bool {
+  best = @in_view[terminal].first_where(
+    satellite => @after.count(link => link == satellite) < slots
+  ) else return false
+  @after[terminal] = best
+  true
+}
+
+fn Frame.has_to_leave(self, terminal: Size) -> Bool {
+  @after[terminal] is some(satellite) and not @in_view[terminal].has(satellite)
+}
+
+fn Frame.give_up(edit self, terminal: Size) {
+  @after[terminal] = none
+  @gave_up[terminal] = true
+}
+
+fn Frame.hand_over(edit self, slots: Size) {
+  loop {
+    at_start = copy @after
+    for terminal in 0..@after.size {
+      if not @has_to_leave(terminal) { continue }
+      if @in_view[terminal].is_empty() {
+        @give_up(terminal)
+      } else {
+        _ = @take_best(terminal, slots)
+      }
+    }
+
+    if @after == at_start { break }
+  }
+
+  for terminal in 0..@after.size {
+    if @has_to_leave(terminal) and not @take_best(terminal, slots) { @give_up(terminal) }
+  }
+}
+
+fn Frame.connect(edit self, slots: Size, earlier: [Frame]) {
+  var queue = List<(Duration, Size)>()
+  for terminal, link in @after {
+    if link is not none { continue }
+    last_lost = earlier.last_where(frame => frame.gave_up[terminal])?.time else 0s
+    queue.push((if @gave_up[terminal] { @time } else { last_lost }, terminal))
+  }
+
+  for (_, terminal) in queue.sorted() { _ = @take_best(terminal, slots) }
+}
+
+// A quick run of the tests generates only a few seeds, so they also try these.
+pub const eventful_seeds: [u64] = [0, 4, 5, 9, 18, 33]
+
+test "the eventful seeds have handovers, both causes of a drop, and a drop that lasts no time" {
+  frames = eventful_seeds.flat_map(seed => run(varied_world(seed)))
+  expect any frame in frames {
+    any terminal in 0..frame.after.size { frame.is_handover(terminal) }
+  }
+
+  expect any frame in frames {
+    any terminal, link in frame.after { frame.gave_up[terminal] and link is not none }
+  }
+
+  for cause in Cause.all {
+    expect any frame in frames {
+      any terminal, gave_up in frame.gave_up { gave_up and frame.dropped_for(terminal) == cause }
+    }
+  }
+}
