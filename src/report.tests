@@ -1,0 +1,126 @@
+// These tests work out the whole report from who held which slot in the plain model.
+// simulation.tests shows that those are the slots that are really held, in the same worlds.
+import ./helpers { varied_world }
+import ./model { Frame }
+
+fn was_dropped(frames: [Frame], terminal: Size) -> Bool {
+  frames.any(frame => frame.dropped_for(terminal) is not none)
+}
+
+fn was_dropped_for(frames: [Frame], terminal: Size, cause: Cause) -> Bool {
+  frames.any(frame => frame.dropped_for(terminal) == cause)
+}
+
+fn count_terminals(frames: [Frame], is_counted: fn(Size) -> Bool) -> Int {
+  List.filled_by(frames[0].after.size, terminal => is_counted(terminal)).count(each => each)
+}
+
+fn expected_summary(scenario: Scenario, frames: [Frame]) -> List<Text> {
+  no_free_slot = count_terminals(frames, each => was_dropped_for(frames, each, :no_free_slot))
+  none_in_view = count_terminals(frames, each => was_dropped_for(frames, each, :none_in_view))
+  verdict = if no_free_slot > 0 { "ran out" } else { "held" }
+  [
+    "Beam capacity {verdict} in {clock_time(scenario.duration)}",
+    "satellites {scenario.satellites.size}",
+    "slots per satellite {scenario.slots_per_satellite}",
+    "terminals {scenario.terminals.size}",
+    "handovers {frames.sum(frame => count_terminals(frames, each => frame.is_handover(each)))}",
+    "terminals dropped {count_terminals(frames, each => was_dropped(frames, each))}",
+    "with no free slot {no_free_slot}",
+    "with none in view {none_in_view}",
+  ]
+}
+
+fn expected_minutes(frames: [Frame], worst: Int) -> List<Text> {
+  var ranked = List<(Int, Duration, Text)>()
+  for minute in frames.chunks_by(frame => frame.time.seconds() / 60) {
+    start = 1m * (minute[0].time.seconds() / 60)
+    dropped = count_terminals(minute, each => was_dropped(minute, each))
+    no_free_slot = count_terminals(minute, each => was_dropped_for(minute, each, :no_free_slot))
+    if dropped > 0 {
+      ranked.push((-dropped, start, "{clock_time(start)} {dropped} {no_free_slot}"))
+    }
+  }
+
+  ranked.sorted().first_items(worst).map(each => each.2)
+}
+
+fn expected_satellites(scenario: Scenario, frames: [Frame]) -> List<Text> {
+  List.filled_by(scenario.satellites.size, satellite => {
+    var arrived = 0, left = 0, peak = 0
+    for frame in frames {
+      peak = max(peak, frame.after.count(link => link == satellite))
+      for terminal, link in frame.after {
+        if not frame.is_handover(terminal) { continue }
+        if link == satellite { arrived += 1 }
+        if frame.before[terminal] == satellite { left += 1 }
+      }
+    }
+
+    "{scenario.satellites[satellite].name} {arrived} {left} {peak}"
+  })
+}
+
+fn time_without_slot(frames: [Frame], terminal: Size, cause: Cause) -> Duration? {
+  if not was_dropped_for(frames, terminal, cause) { return none }
+  var total = 0s
+  for frame in frames {
+    if frame.after[terminal] is none and frame.dropped_for(terminal) == cause {
+      total += frame.length
+    }
+  }
+
+  total
+}
+
+fn expected_terminals(scenario: Scenario, frames: [Frame]) -> List<Text> {
+  var ranked = List<(Bool, Duration, Size, Text)>()
+  for terminal, each in scenario.terminals {
+    if not was_dropped(frames, terminal) { continue }
+    at_start = if frames[0].after[terminal] is none { 1 } else { 0 }
+    drops = at_start + frames.count(frame => frame.gave_up[terminal])
+    waited = time_without_slot(frames, terminal, :no_free_slot)
+    unseen = time_without_slot(frames, terminal, :none_in_view)
+    times = [waited, unseen].map(time => if time is some(known) { clock_time(known) } else { "-" })
+    ranked.push(
+      (waited is none, -(waited else 0s), terminal, "{each.name} {drops} {times.join(" ")}")
+    )
+  }
+
+  ranked.sorted().map(each => each.3)
+}
+
+fn titled(title: Text, header: Text, rows: List<Text>) -> List<Text> {
+  var lines: List<Text> = ["", title, if rows.is_empty() { "none" } else { header }]
+  lines + rows
+}
+
+fn check_report_against_model(seed: u64, worst: Int) {
+  world = varied_world(seed)
+  scenario = world.scenario
+  frames = model.run(world)
+  expected = expected_summary(scenario, frames)
+    + titled("Worst minutes", "minute dropped no free slot", expected_minutes(frames, worst))
+    + titled(
+      "Handovers per satellite",
+      "satellite in out peak slots",
+      expected_satellites(scenario, frames),
+    )
+    + titled(
+      "Dropped terminals",
+      "terminal drops no free slot none in view",
+      expected_terminals(scenario, frames),
+    )
+
+  expect report(scenario, worst).lines().map(line => line.words().list().join(" ")) == expected
+}
+
+type Worst = Int where 1 <= it <= 25
+
+test "every figure in the report follows from the slots that were held" (seed: u64, worst: Worst) {
+  check_report_against_model(seed, worst)
+}
+
+test "the report matches the model's in eventful runs" {
+  check_report_against_model(each(model.eventful_seeds), worst: each(3, 1000))
+}
