@@ -1,12 +1,14 @@
 // The one table of slots that all cores share. Its port is written out, and not made from the
 // table's methods, so that callers can rely on the claim below.
+//
+// Finding a free slot and taking it is one operation, since a proof can't carry what it knows of
+// a shared table from one call to the next, even in an atomic block.
 import ./slots { SlotTable }
 
 pub port Beams {
-  first_with_room(satellites: [Size]) -> Size?
+  move(terminal: Size, satellites: [Size]) -> Size?
     claim if result is some(found) { satellites.has(found) }
 
-  occupy(terminal: Size, satellite: Size)
   release(terminal: Size)
   snapshot() -> SlotTable
 }
@@ -14,8 +16,17 @@ pub port Beams {
 pub locked type LockedTable { pub table: SlotTable }
 
 pub LockedTable is Beams {
-  fn first_with_room(self, satellites: [Size]) -> Size? { @table.first_with_room(satellites) }
-  fn occupy(edit self, terminal: Size, satellite: Size) { @table.occupy(terminal, satellite) }
-  fn release(edit self, terminal: Size) { @table.release(terminal) }
+  fn move(edit self, terminal: Size, satellites: [Size]) -> Size? {
+    claim slots.is_move(old @table, @table, terminal, satellites, result)
+
+    @table.move(terminal, satellites)
+  }
+
+  fn release(edit self, terminal: Size) {
+    claim @table.links[terminal] is none and slots.keeps_the_rest(old @table, @table, terminal)
+
+    @table.release(terminal)
+  }
+
   fn snapshot(self) -> SlotTable { @table }
 }

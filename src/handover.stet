@@ -31,18 +31,17 @@ fn Request.cause(self) -> Cause {
 type Fallback = keep | give_up
 
 // Moves the terminal to the best visible satellite that has a free slot, and returns that
-// satellite. It's all one step, so the slot that it finds is still free when it's claimed, and
-// nobody sees the terminal between its two slots.
+// satellite. It's all one step, so nobody sees the terminal between its two slots, and the
+// satellites that it found full are still full when it gives up.
 fn claim_slot(request: Request, fallback: Fallback) -> Size? {
   // It only claims a slot for this terminal, and on a satellite that it sees.
-  claim before Beams.occupy(terminal, satellite) {
-    terminal == request.terminal and request.visible.has(satellite)
+  claim before Beams.move(terminal, satellites) {
+    terminal == request.terminal and satellites == request.visible
   }
 
   atomic Beams {
-    found = Beams.first_with_room(request.visible)
-    if found is not none or fallback is :give_up { Beams.release(request.terminal) }
-    if found is some(satellite) { Beams.occupy(request.terminal, satellite) }
+    found = Beams.move(request.terminal, request.visible)
+    if found is none and fallback is :give_up { Beams.release(request.terminal) }
     found
   }
 }

@@ -79,3 +79,21 @@ test "a newcomer only gets a terminal's old slot once that terminal has its new 
   endings: List<List<Size?>> = [[1, 0, none], [1, none, none], [0, none, 1]]
   expect endings.has(Beams.snapshot().links)
 }
+
+test "of two terminals that race for each other's slots, only one is dropped"
+    with Beams = table_with([0, 1], satellites: 2, slots: 1) {
+  racers = [leaver(0, 0, [1]), leaver(1, 1, [0])]
+
+  // If a slot could be freed between a terminal's last try and its giving up, both would be.
+  always(
+    () => slots_add_up(Beams.snapshot()) and connected_count(Beams.snapshot()) >= 1,
+    () => {
+      simulate(only: [], () => {
+        _ = cores.map(racers, request => claim_slot(request, :give_up))
+      })
+    },
+  )
+
+  endings: List<List<Size?>> = [[none, 0], [1, none]]
+  expect endings.has(Beams.snapshot().links)
+}

@@ -9,7 +9,7 @@ import ./slots { SlotTable }
 pub fn table_with(links: [Size?], satellites: Size, slots: Size) -> LockedTable {
   var table = SlotTable(satellites, links.size, slots)
   for terminal, link in links {
-    if link is some(satellite) { table.occupy(terminal, satellite) }
+    if link is some(satellite) { expect table.move(terminal, [satellite]) == satellite }
   }
 
   LockedTable { table }

@@ -33,8 +33,38 @@ pub fn SlotTable.new(satellites: Size, terminals: Size, slots_per_satellite: Siz
   }
 }
 
+// Gives the terminal a slot on the first of these satellites that has one free, and frees the slot
+// that it had. If they're all full, it returns none and changes nothing.
+pub fn SlotTable.move(edit self, terminal: Size, satellites: [Size]) -> Size? {
+  require terminal < @links.size, satellites.all(each => each < @occupied.size)
+  claim never panics
+  claim is_move(old self, self, terminal, satellites, result)
+
+  found = try @first_with_room(satellites)
+  @release(terminal)
+  @occupy(terminal, found)
+  found
+}
+
+// Whether the terminal now has a slot on `found`, which is one of these satellites, or else they're
+// all full and it's where it was.
+pub spec fn is_move(
+  before: SlotTable,
+  after: SlotTable,
+  terminal: Int,
+  satellites: [Size],
+  found: Size?,
+) -> Bool {
+  0 <= terminal < after.links.size and keeps_the_rest(before, after, terminal) and match found {
+    some(satellite) => satellites.has(satellite) and after.links[terminal] == satellite
+    none => identical(after, before) and every satellite in satellites {
+      after.links.count(link => link == satellite) == after.slots_per_satellite
+    }
+  }
+}
+
 // Returns the first of these satellites that has a free slot.
-pub fn SlotTable.first_with_room(self, satellites: [Size]) -> Size? {
+fn SlotTable.first_with_room(self, satellites: [Size]) -> Size? {
   require satellites.all(each => each < @occupied.size)
   claim (result is none) == satellites.all(each => @occupied[each] >= @slots_per_satellite)
   claim if result is some(found) {
@@ -45,9 +75,9 @@ pub fn SlotTable.first_with_room(self, satellites: [Size]) -> Size? {
 }
 
 // Gives a free slot to a terminal that has none.
-pub fn SlotTable.occupy(edit self, terminal: Size, satellite: Size) {
-  require terminal < @links.size, @links[terminal] is none
-  require satellite < @occupied.size, @occupied[satellite] < @slots_per_satellite
+fn SlotTable.occupy(edit self, terminal: Size, satellite: Size) {
+  proved require terminal < @links.size, @links[terminal] is none
+  proved require satellite < @occupied.size, @occupied[satellite] < @slots_per_satellite
   claim @links[terminal] == satellite
   claim keeps_the_rest(old self, self, terminal)
 
@@ -58,6 +88,7 @@ pub fn SlotTable.occupy(edit self, terminal: Size, satellite: Size) {
 // Frees the terminal's slot, if it has one.
 pub fn SlotTable.release(edit self, terminal: Size) {
   require terminal < @links.size
+  claim never panics
   claim @links[terminal] is none
   claim keeps_the_rest(old self, self, terminal)
 
@@ -67,7 +98,7 @@ pub fn SlotTable.release(edit self, terminal: Size) {
 }
 
 // Whether a change has left alone everything but this terminal's slot.
-spec fn keeps_the_rest(before: SlotTable, after: SlotTable, terminal: Int) -> Bool {
+pub spec fn keeps_the_rest(before: SlotTable, after: SlotTable, terminal: Int) -> Bool {
   after.slots_per_satellite == before.slots_per_satellite
     and after.occupied.size == before.occupied.size
     and after.links.size == before.links.size

@@ -20,5 +20,16 @@ test "a terminal without a slot has nothing to release" {
   expect table.links == [0, none] and table.occupied == [1]
 }
 
+test "a move takes the first free slot and frees the old one, or else changes nothing" {
+  var table = SlotTable(satellites: 3, terminals: 2, slots_per_satellite: 1)
+  expect table.move(0, [1, 0]) == 1
+  expect table.move(1, [1, 2, 0]) == 2
+  expect table.move(0, [2]) is none
+  expect table.links == [1, 2] and table.occupied == [0, 1, 1]
+
+  expect table.move(0, [2, 0]) == 0
+  expect table.links == [0, 2] and table.occupied == [1, 0, 1]
+}
+
 expect SlotTable(satellites: 1, terminals: 1, slots_per_satellite: 0).first_with_room([0]) is none
 expect SlotTable(satellites: 1, terminals: 1, slots_per_satellite: 1).first_with_room([]) is none
