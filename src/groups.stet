@@ -5,15 +5,24 @@
 // and the groups, which have no satellite in common, run at the same time.
 import cores
 import graph { UnionFind }
+import ./beams { Beams }
 import ./handover { Event, Request }
 
 // Returns what happened, with each terminal's events in order.
 pub fn settle_in_parallel(take requests: List<Request>) -> List<Event> {
+  claim before Beams.move(terminal, satellites) {
+    handover.was_asked(requests, terminal, satellites)
+  }
+
   cores.map(independent_groups(requests), group => handover.settle(group)).flatten()
 }
 
 // Splits the requests so that no two groups share a satellite. Each group keeps their order.
 fn independent_groups(take requests: List<Request>) -> List<List<Request>> {
+  claim every group in result {
+    every request in group { requests.has(request) }
+  }
+
   var linked = UnionFind()
   for request in requests {
     first = any_satellite(request) else continue

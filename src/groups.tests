@@ -1,4 +1,3 @@
-import ./beams { Beams }
 import ./helpers { slots_add_up, table_with }
 
 fn request(terminal: Size, leaving: Size?, visible: List<Size>) -> Request {

@@ -23,6 +23,13 @@ pub type Outcome =
 
 pub data Event { terminal: Size, outcome: Outcome }
 
+// Whether one of the requests is this terminal's, and lists just these satellites.
+pub spec fn was_asked(requests: [Request], terminal: Int, satellites: [Size]) -> Bool {
+  any request in requests {
+    request.terminal == terminal and request.visible == satellites
+  }
+}
+
 fn Request.cause(self) -> Cause {
   if @visible.is_empty() { :none_in_view } else { :no_free_slot }
 }
@@ -50,6 +57,8 @@ fn claim_slot(request: Request, fallback: Fallback) -> Size? {
 // connection to save go first. Then those without one try, the longest wait first, so that none is
 // left without a slot while a satellite that it sees has one free.
 pub fn settle(requests: [Request]) -> List<Event> {
+  claim before Beams.move(terminal, satellites) { was_asked(requests, terminal, satellites) }
+
   var events = hand_over(requests.filter(request => request.leaving is not none))
   saved = Set.of(events.filter_map(event => {
     if event.outcome is :handed_over(_, _) { event.terminal } else { none }
@@ -71,6 +80,8 @@ pub fn settle(requests: [Request]) -> List<Event> {
 // Takes each of these terminals off its satellite. One terminal's move can make room for another,
 // so nobody gives up until a whole round has moved nobody.
 fn hand_over(take leavers: List<Request>) -> List<Event> {
+  claim before Beams.move(terminal, satellites) { was_asked(leavers, terminal, satellites) }
+
   var events = List<Event>(), fallback = Fallback.keep
   while not leavers.is_empty() {
     var stuck = List<Request>()

@@ -4,11 +4,17 @@
 import cli
 import io
 import system
+import ./beams { Beams }
 import ./input
 import ./replay
 import ./report
 import ./simulation { Scenario, Seconds }
 import ./sky { MinElevation }
+import ./slots
+
+// There's no way to get a slot that goes around the rules on `run_step`.
+claim never uses Beams.move except [simulation.run_step]
+claim never uses slots.SlotTable.move except [Beams.move]
 
 // Simulates terminals handing over between satellites, and reports whether the beam slots suffice.
 data Options {
@@ -40,6 +46,15 @@ fn read_file<T: Owned>(file: cli.File, parse: fn(Str) -> T fails input.Invalid) 
 }
 
 fn run(options: Options) {
+  // The report and the replay both keep to the limits that the planner gave.
+  claim before simulation.run_step(scenario, _, _) {
+    identical(scenario.min_elevation_deg, options.min_elevation)
+  }
+
+  claim before slots.SlotTable.new(_, _, slots_per_satellite) {
+    slots_per_satellite == options.slots
+  }
+
   scenario = Scenario {
     satellites: read_file(options.orbits, input.parse_satellites),
     terminals: read_file(options.terminals, input.parse_terminals),

@@ -41,25 +41,45 @@ fn empty_table(scenario: Scenario) -> LockedTable {
 }
 
 fn run_steps(scenario: Scenario, observe: fn(Step)) {
-  orbits = scenario.satellites.map(satellite => satellite.orbit)
   var dropped_at = List<Duration>.filled(scenario.terminals.size, 0s), time = 0s
   while time < scenario.duration {
-    sky = Sky(orbits, time, scenario.min_elevation_deg)
-    links = Beams.snapshot().links
-    decisions = parallel.filled_by(scenario.terminals.size, terminal => {
-      needed_since = if links[terminal] is none { dropped_at[terminal] } else { time }
-      decide(sky, terminal, scenario.terminals[terminal].site, links[terminal], needed_since)
-    })
-
-    events = groups.settle_in_parallel(decisions.filter_map(decision => decision))
-    for event in events {
+    step = run_step(scenario, time, dropped_at)
+    for event in step.events {
       if event.outcome is :lost(_, _) { dropped_at[event.terminal] = time }
     }
 
-    length = min(scenario.step, scenario.duration - time)
-    observe(Step { time, length, sky, events, occupied: Beams.snapshot().occupied })
-    time += length
+    observe(step)
+    time += step.length
   }
+}
+
+// Lets every terminal that needs a slot at this time try for one. `dropped_at` says when each last
+// lost its slot.
+fn run_step(scenario: Scenario, time: Duration, dropped_at: [Duration]) -> Step {
+  claim result.time == time
+
+  // A terminal only tries for a slot on a satellite that's above the minimum elevation.
+  claim before Beams.move(terminal, satellites) {
+    every satellite in satellites { scenario.is_above_minimum(terminal, satellite, time) }
+  }
+
+  orbits = scenario.satellites.map(satellite => satellite.orbit)
+  sky = Sky(orbits, time, scenario.min_elevation_deg)
+  links = Beams.snapshot().links
+  decisions = parallel.filled_by(scenario.terminals.size, terminal => {
+    needed_since = if links[terminal] is none { dropped_at[terminal] } else { time }
+    decide(sky, terminal, scenario.terminals[terminal].site, links[terminal], needed_since)
+  })
+
+  events = groups.settle_in_parallel(decisions.filter_map(decision => decision))
+  length = min(scenario.step, scenario.duration - time)
+  Step { time, length, sky, events, occupied: Beams.snapshot().occupied }
+}
+
+spec fn Scenario.is_above_minimum(self, terminal: Int, satellite: Int, time: Duration) -> Bool {
+  0 <= terminal < @terminals.size
+    and 0 <= satellite < @satellites.size
+    and @satellites[satellite].orbit.is_above(@min_elevation_deg, @terminals[terminal].site, time)
 }
 
 // Returns the terminal's request for a slot, or none if it can stay where it is.

@@ -52,6 +52,11 @@ fn Site.elevation_deg(self, point: Vector) -> F64 {
   90 - space.angle_between(@up, point - @up * earth_radius_km).to_degrees()
 }
 
+// Whether a satellite in this orbit is higher than `minimum_deg` from the site at this time.
+pub spec fn Orbit.is_above(self, minimum_deg: F64, site: Site, time: Duration) -> Bool {
+  site.elevation_deg(@position(time)) > minimum_deg
+}
+
 // Returns how far along a site's vertical, from the Earth's center, a satellite in this orbit is
 // when it's at this elevation. It's further along when it's higher in the sky.
 fn Orbit.height_at_elevation(self, elevation_deg: F64) -> F64 {
@@ -72,7 +77,16 @@ pub type Sky {
 }
   claim @a_second_later.size == @positions.size and @min_heights_km.size == @positions.size
 
+// Whether the sky has these satellites where they are at this time, and has this minimum.
+pub spec fn Sky.shows(self, orbits: [Orbit], time: Duration, min_elevation_deg: F64) -> Bool {
+  identical(@min_elevation_deg, min_elevation_deg)
+    and @positions.size == orbits.size
+    and every satellite, orbit in orbits { identical(@positions[satellite], orbit.position(time)) }
+}
+
 pub fn Sky.new(orbits: [Orbit], time: Duration, min_elevation_deg: MinElevation) -> Sky {
+  claim result.shows(orbits, time, min_elevation_deg)
+
   Sky {
     positions: orbits.map(orbit => orbit.position(time)),
     a_second_later: orbits.map(orbit => orbit.position(time + 1s)),
