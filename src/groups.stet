@@ -14,6 +14,10 @@ pub fn settle_in_parallel(take requests: List<Request>) -> List<Event> {
     handover.was_asked(requests, terminal, satellites)
   }
 
+  claim every event in result { handover.is_borne_out(event) }
+  claim every Beams.release(terminal) returned _ { handover.has_loss(result, terminal) }
+  claim every request in requests { handover.has_ending(result, request.terminal) }
+
   cores.map(independent_groups(requests), group => handover.settle(group)).flatten()
 }
 
@@ -21,6 +25,10 @@ pub fn settle_in_parallel(take requests: List<Request>) -> List<Event> {
 fn independent_groups(take requests: List<Request>) -> List<List<Request>> {
   claim every group in result {
     every request in group { requests.has(request) }
+  }
+
+  claim every request in requests {
+    any group in result { group.has(request) }
   }
 
   var linked = UnionFind()

@@ -30,6 +30,29 @@ pub spec fn was_asked(requests: [Request], terminal: Int, satellites: [Size]) ->
   }
 }
 
+// Whether the table of slots gave the answer that this event reports.
+pub spec fn is_borne_out(event: Event) -> Bool {
+  any Beams.move(terminal, satellites) returned found {
+    terminal == event.terminal and match event.outcome {
+      :handed_over(_, to) | :connected(to) => found == to
+      :lost(_, cause) | :refused(cause) =>
+        found is none and (cause is :none_in_view) == satellites.is_empty()
+    }
+  }
+}
+
+// Whether the events say that this terminal got a slot, or that it ends the step without one.
+pub spec fn has_ending(events: [Event], terminal: Int) -> Bool {
+  any event in events {
+    event.terminal == terminal and event.outcome is not :lost(_, _)
+  }
+}
+
+// Whether the events say that this terminal lost its slot.
+pub spec fn has_loss(events: [Event], terminal: Int) -> Bool {
+  any event in events { event.terminal == terminal and event.outcome is :lost(_, _) }
+}
+
 fn Request.cause(self) -> Cause {
   if @visible.is_empty() { :none_in_view } else { :no_free_slot }
 }
@@ -46,6 +69,15 @@ fn claim_slot(request: Request, fallback: Fallback) -> Size? {
     terminal == request.terminal and satellites == request.visible
   }
 
+  // It only gives up this terminal's slot, and just after finding all of those full.
+  claim before Beams.release(terminal) {
+    terminal == request.terminal and last Beams.move(terminal) returned none
+  }
+
+  claim any Beams.move(terminal, satellites) returned found {
+    terminal == request.terminal and satellites == request.visible and found == result
+  }
+
   atomic Beams {
     found = Beams.move(request.terminal, request.visible)
     if found is none and fallback is :give_up { Beams.release(request.terminal) }
@@ -58,6 +90,9 @@ fn claim_slot(request: Request, fallback: Fallback) -> Size? {
 // left without a slot while a satellite that it sees has one free.
 pub fn settle(requests: [Request]) -> List<Event> {
   claim before Beams.move(terminal, satellites) { was_asked(requests, terminal, satellites) }
+  claim every event in result { is_borne_out(event) }
+  claim every Beams.release(terminal) returned _ { has_loss(result, terminal) }
+  claim every request in requests { has_ending(result, request.terminal) }
 
   var events = hand_over(requests.filter(request => request.leaving is not none))
   saved = Set.of(events.filter_map(event => {
@@ -66,6 +101,8 @@ pub fn settle(requests: [Request]) -> List<Event> {
 
   waiting = requests.filter(request => not saved.has(request.terminal))
   for request in waiting.sorted_by(each => each.needed_since) {
+    invariant every event in events { is_borne_out(event) }
+
     outcome: Outcome = match claim_slot(request, :keep) {
       some(to) => :connected(to)
       none => :refused(request.cause())
@@ -81,11 +118,17 @@ pub fn settle(requests: [Request]) -> List<Event> {
 // so nobody gives up until a whole round has moved nobody.
 fn hand_over(take leavers: List<Request>) -> List<Event> {
   claim before Beams.move(terminal, satellites) { was_asked(leavers, terminal, satellites) }
+  claim every event in result { is_borne_out(event) }
+  claim every Beams.release(terminal) returned _ { has_loss(result, terminal) }
 
   var events = List<Event>(), fallback = Fallback.keep
   while not leavers.is_empty() {
+    invariant every request in leavers { (old leavers).has(request) }
+
     var stuck = List<Request>()
     for request in leavers {
+      invariant every each in stuck { leavers.has(each) }
+
       if try_to_leave(request, fallback) is some(outcome) {
         events.push(Event { terminal: request.terminal, outcome })
       } else {

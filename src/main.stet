@@ -5,6 +5,7 @@ import cli
 import io
 import system
 import ./beams { Beams }
+import ./handover
 import ./input
 import ./replay
 import ./report
@@ -12,9 +13,11 @@ import ./simulation { Scenario, Seconds }
 import ./sky { MinElevation }
 import ./slots
 
-// There's no way to get a slot that goes around the rules on `run_step`.
+// There's no way to get or lose a slot that goes around the rules on `run_step` and `claim_slot`.
 claim never uses Beams.move except [simulation.run_step]
 claim never uses slots.SlotTable.move except [Beams.move]
+claim never uses Beams.release except [handover.claim_slot]
+claim never uses slots.SlotTable.release except [Beams.move, Beams.release]
 
 // Simulates terminals handing over between satellites, and reports whether the beam slots suffice.
 data Options {

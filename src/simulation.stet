@@ -63,6 +63,28 @@ fn run_step(scenario: Scenario, time: Duration, dropped_at: [Duration]) -> Step 
     every satellite in satellites { scenario.is_above_minimum(terminal, satellite, time) }
   }
 
+  // It tries every satellite in view, and only if it isn't on one of them already.
+  claim before Beams.move(terminal, satellites) {
+    every satellite in 0..scenario.satellites.size {
+      if scenario.is_in_view(terminal, satellite, time) { satellites.has(satellite) }
+    }
+  }
+
+  claim before Beams.move(terminal, _) {
+    any Beams.snapshot() returned table { not scenario.can_stay(table, terminal, time) }
+  }
+
+  // Each slot or drop that's reported is what the table answered.
+  claim every event in result.events { handover.is_borne_out(event) }
+
+  // No terminal is left out. It can stay where it is, or gets a slot, or is reported as dropped.
+  claim every Beams.release(terminal) returned _ { handover.has_loss(result.events, terminal) }
+  claim any Beams.snapshot() returned table {
+    every terminal in 0..scenario.terminals.size {
+      scenario.can_stay(table, terminal, time) or handover.has_ending(result.events, terminal)
+    }
+  }
+
   orbits = scenario.satellites.map(satellite => satellite.orbit)
   sky = Sky(orbits, time, scenario.min_elevation_deg)
   links = Beams.snapshot().links
@@ -80,6 +102,19 @@ spec fn Scenario.is_above_minimum(self, terminal: Int, satellite: Int, time: Dur
   0 <= terminal < @terminals.size
     and 0 <= satellite < @satellites.size
     and @satellites[satellite].orbit.is_above(@min_elevation_deg, @terminals[terminal].site, time)
+}
+
+spec fn Scenario.is_in_view(self, terminal: Int, satellite: Int, time: Duration) -> Bool {
+  0 <= terminal < @terminals.size
+    and 0 <= satellite < @satellites.size
+    and @satellites[satellite].orbit.is_in_view(@min_elevation_deg, @terminals[terminal].site, time)
+}
+
+// Whether the terminal holds a slot on a satellite that's in view.
+spec fn Scenario.can_stay(self, table: SlotTable, terminal: Int, time: Duration) -> Bool {
+  0 <= terminal < table.links.size
+    and table.links[terminal] is some(satellite)
+    and @is_in_view(terminal, satellite, time)
 }
 
 // Returns the terminal's request for a slot, or none if it can stay where it is.

@@ -66,13 +66,21 @@ fn Orbit.height_at_elevation(self, elevation_deg: F64) -> F64 {
   radius * arc.cos()
 }
 
+// A satellite that's less far than this along a site's vertical is too low. Testing that first is
+// far cheaper than an angle. It errs on the low side, so that the angle decides close cases.
+fn Orbit.min_height_km(self, minimum_deg: F64) -> F64 { @height_at_elevation(minimum_deg) - 0.01 }
+
+// Whether it's above the minimum, and passes the cheap test. That the first implies the second is
+// only tested.
+pub spec fn Orbit.is_in_view(self, minimum_deg: F64, site: Site, time: Duration) -> Bool {
+  @is_above(minimum_deg, site, time) and @position(time).dot(site.up) > @min_height_km(minimum_deg)
+}
+
 // All the satellites at one time.
 pub type Sky {
   positions: List<Vector>,
   a_second_later: List<Vector>,
   min_elevation_deg: F64,
-  // A satellite that's less far than this along a site's vertical is too low. Testing that first is
-  // far cheaper than an angle. It errs on the low side, so that the angle decides close cases.
   min_heights_km: List<F64>,
 }
   claim @a_second_later.size == @positions.size and @min_heights_km.size == @positions.size
@@ -81,7 +89,10 @@ pub type Sky {
 pub spec fn Sky.shows(self, orbits: [Orbit], time: Duration, min_elevation_deg: F64) -> Bool {
   identical(@min_elevation_deg, min_elevation_deg)
     and @positions.size == orbits.size
-    and every satellite, orbit in orbits { identical(@positions[satellite], orbit.position(time)) }
+    and every satellite, orbit in orbits {
+      identical(@positions[satellite], orbit.position(time))
+        and identical(@min_heights_km[satellite], orbit.min_height_km(min_elevation_deg))
+    }
 }
 
 pub fn Sky.new(orbits: [Orbit], time: Duration, min_elevation_deg: MinElevation) -> Sky {
@@ -91,7 +102,7 @@ pub fn Sky.new(orbits: [Orbit], time: Duration, min_elevation_deg: MinElevation)
     positions: orbits.map(orbit => orbit.position(time)),
     a_second_later: orbits.map(orbit => orbit.position(time + 1s)),
     min_elevation_deg,
-    min_heights_km: orbits.map(orbit => orbit.height_at_elevation(min_elevation_deg) - 0.01),
+    min_heights_km: orbits.map(orbit => orbit.min_height_km(min_elevation_deg)),
   }
 }
 
