@@ -21,6 +21,19 @@ pub type Tally {
   counted_as_dropped: Set<Size> = Set(),
   counted_as_no_free_slot: Set<Size> = Set(),
 }
+  claim if @minutes.last() is some(minute) {
+    minute.dropped == @counted_as_dropped.size
+      and minute.no_free_slot == @counted_as_no_free_slot.size
+  }
+
+// Whether the terminal counts as dropped for this cause, in the minute of `time` and in the run.
+spec fn Tally.has_counted(self, terminal: Size, cause: Cause, time: Duration) -> Bool {
+  terminal < @terminals.size
+    and @terminals[terminal].time_dropped.has(cause)
+    and @minutes.last()?.start == time.round_down(1m)
+    and @counted_as_dropped.has(terminal)
+    and (cause is :none_in_view or @counted_as_no_free_slot.has(terminal))
+}
 
 pub fn Tally.new(satellites: Size, terminals: Size) -> Tally {
   Tally {
@@ -37,6 +50,13 @@ pub fn Tally.add_step(
   events: [Event],
   occupied: [Size],
 ) {
+  // Every drop is counted, however short it is.
+  claim every event in events {
+    if event.outcome is :lost(_, cause) | :refused(cause) {
+      @has_counted(event.terminal, cause, time)
+    }
+  }
+
   for event in events {
     match event.outcome {
       :connected(_) => {}
@@ -68,6 +88,13 @@ fn Tally.count_as_dropped(
   time: Duration,
   length: Duration,
 ) {
+  claim @has_counted(terminal, cause, time)
+  claim every other: Size {
+    every earlier: Cause {
+      if (old self).has_counted(other, earlier, time) { @has_counted(other, earlier, time) }
+    }
+  }
+
   @terminals[terminal].time_dropped.get_or_insert(cause, 0s) += length
 
   start = time.round_down(1m)
@@ -84,6 +111,14 @@ fn Tally.count_as_dropped(
 
 // Returns up to `count` minutes, with the most dropped terminals first. The earlier wins a tie.
 pub fn Tally.worst_minutes(self, count: Int) -> List<Minute> {
+  claim result.size == min(count, @minutes.size) and every listed in result { @minutes.has(listed) }
+  claim every index in 1..result.size { result[index - 1].dropped >= result[index].dropped }
+
+  // No minute is left out that's worse than one that's listed.
+  claim every minute in @minutes {
+    result.has(minute) or every listed in result { listed.dropped >= minute.dropped }
+  }
+
   var ranked = @minutes.sorted_by(minute => -minute.dropped)
   ranked.truncate(count)
   ranked
