@@ -19,6 +19,7 @@ pub LockedTable is Beams {
   fn move(edit self, terminal: Size, satellites: [Size]) -> Size? {
     claim slots.is_move(old @table, @table, terminal, satellites, result)
 
+    // allow(slow-guard): it only checks the numbers of the few satellites that one terminal sees.
     @table.move(terminal, satellites)
   }
 
