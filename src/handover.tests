@@ -25,6 +25,11 @@ test "a terminal waits for another's handover to make room" {
     == [(1, :handed_over(1, 2)), (0, :handed_over(0, 1))]
 }
 
+test "a terminal keeps waiting while a chain of handovers makes room" {
+  expect outcomes([0, 1, 2], [leaver(0, 0, [1]), leaver(1, 1, [2]), leaver(2, 2, [3])])
+    == [(2, :handed_over(2, 3)), (1, :handed_over(1, 2)), (0, :handed_over(0, 1))]
+}
+
 test "a terminal that sees nothing frees its slot in time for another's handover" {
   expect outcomes([0, 1], [leaver(0, 0, [1]), leaver(1, 1, [])])
     == [(1, :lost(1, :none_in_view)), (0, :handed_over(0, 1)), (1, :refused(:none_in_view))]

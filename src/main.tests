@@ -72,6 +72,22 @@ test "with enough slots and coverage, capacity holds and nobody is dropped" with
   })
 }
 
+test "by default a run lasts an hour, in steps of 10 s, and lists ten minutes" with scenarios {
+  command = "orbits.csv terminals.csv --slots 1 --min-elevation 25"
+  with_tool(() => {
+    result = run_command(command)
+    expect result.exit_code == 0
+    expect result == run_command("{command} --duration 1h --step 10s --worst 10")
+  })
+}
+
+test "capacity holds if terminals are only dropped with no satellite in view" with scenarios {
+  with_tool(() => {
+    report = run_command("{pass} --slots 2 --duration 8m").stdout
+    expect report.starts_with("Beam capacity held") and report.contains("with none in view  3\n")
+  })
+}
+
 test "a replay tells one terminal's part in that pass" with scenarios {
   ann = """
     00:00:00  connected to A at 90.0°
