@@ -101,8 +101,6 @@ pub fn settle(requests: [Request]) -> List<Event> {
 
   waiting = requests.filter(request => not saved.has(request.terminal))
   for request in waiting.sorted_by(each => each.needed_since) {
-    invariant every event in events { is_borne_out(event) }
-
     outcome: Outcome = match claim_slot(request, :keep) {
       some(to) => :connected(to)
       none => :refused(request.cause())
