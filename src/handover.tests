@@ -45,6 +45,24 @@ test "if two terminals need each other's slots, one is dropped and then connects
     == [(0, :lost(0, :no_free_slot)), (1, :handed_over(1, 0)), (0, :connected(1))]
 }
 
+test "in a ring of three that need each other's slots, only one is dropped" {
+  expect outcomes([0, 1, 2], [leaver(0, 0, [1]), leaver(1, 1, [2]), leaver(2, 2, [0])]) == [
+    (0, :lost(0, :no_free_slot)),
+    (2, :handed_over(2, 0)),
+    (1, :handed_over(1, 2)),
+    (0, :connected(1)),
+  ]
+}
+
+test "a terminal waits for the slot of one that's bound to be dropped, and a newcomer doesn't get it" {
+  expect outcomes([0, 1, 2, none], [leaver(0, 0, [1]), leaver(1, 1, [2]), waiter(3, [1])]) == [
+    (1, :lost(1, :no_free_slot)),
+    (0, :handed_over(0, 1)),
+    (3, :refused(:no_free_slot)),
+    (1, :refused(:no_free_slot)),
+  ]
+}
+
 test "a handover comes before a new connection" {
   expect outcomes([none, 0], [waiter(0, [1]), leaver(1, 0, [1])])
     == [(1, :handed_over(0, 1)), (0, :refused(:no_free_slot))]

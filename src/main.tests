@@ -182,6 +182,18 @@ test "a slot goes to a terminal that was waiting, and not to one that lost its o
   })
 }
 
+test "when two full satellites change places, only one terminal is dropped" with scenarios {
+  with_tool(() => {
+    write_crossing()
+    write_file(
+      "terminals.csv",
+      "name,latitude_deg,longitude_deg\na1,0,0\na2,0,0\na3,0,0\nb1,0,20\nb2,0,20\nb3,0,20\n",
+    )
+    report = run_command(crossing.replace("--slots 1", "--slots 3")).stdout
+    expect report.contains("handovers            5\nterminals dropped    1\n")
+  })
+}
+
 test "a replay of an unknown terminal is refused" with scenarios {
   stderr = "handover: terminals.csv has no terminal named cat\n"
   with_tool(() => {
