@@ -1,4 +1,5 @@
 import cores
+import random
 import ./helpers { connected_count, slots_add_up, table_with }
 
 fn leaver(terminal: Size, from: Size, visible: List<Size>) -> Request {
@@ -119,4 +120,69 @@ test "of two terminals that race for each other's slots, only one is dropped"
 
   endings: List<List<Size?>> = [[none, 0], [1, none]]
   expect endings.has(Beams.snapshot().links)
+}
+
+// Returns who holds which slot among five satellites that are nearly full, and the requests of
+// the terminals that need one. Most have to leave their satellite, and see one or two others.
+fn crowded_step(seed: u64, slots: Size) -> (List<Size?>, List<Request>) {
+  var rng = random.new(seed), requests = List<Request>()
+  var links = List<Size?>.filled_by(5 * slots, index => {
+    if rng.below(10) == 0 { none } else { index % 5 }
+  })
+
+  rng.shuffle(edit links)
+  for terminal, link in links {
+    if link is not none and rng.below(4) == 0 { continue }
+    var others = List<Size>.filled_by(5, satellite => satellite).filter(each => link != each)
+    rng.shuffle(edit others)
+    others.truncate([0, 1, 1, 1, 1, 2, 2, 2][rng.below(8)])
+    requests.push(Request { terminal, leaving: link, visible: others, needed_since: 0s })
+  }
+
+  (links, requests)
+}
+
+// Returns the satellites where a free slot would let this terminal move, at once or after some of
+// the others have moved.
+fn satellites_that_would_help(request: Request, others: [Request]) -> Set<Size> {
+  var satellites = Set.of(request.visible)
+  for _ in others {
+    for other in others {
+      if other.leaving is some(held) and satellites.has(held) { satellites.extend(other.visible) }
+    }
+  }
+
+  satellites
+}
+
+// A drop is needless if a slot that the terminal could have used is freed later in the step,
+// unless whoever frees it was held up by the dropped terminal's own slot.
+fn check_no_needless_drop(seed: u64, slots: Size) {
+  (links, requests) = crowded_step(seed, slots)
+  events = with Beams = table_with(links, satellites: 5, slots) { settle(requests) }
+  for index, event in events {
+    :lost(from, _) = event.outcome else continue
+    dropped = requests.first_where(each => each.terminal == event.terminal) else panic("it asked")
+    later = requests.filter(request => events[index + 1..].any(each => {
+      each.terminal == request.terminal and each.outcome is :handed_over(_, _) | :lost(_, _)
+    }))
+
+    for other in later {
+      if other.leaving is some(freed) and dropped.visible.has(freed) {
+        expect satellites_that_would_help(other, later).has(from)
+      }
+    }
+  }
+}
+
+type FewSlots = Int where 1 <= it <= 3
+
+test "no terminal is dropped if waiting would have got it a slot" (seed: u64, slots: FewSlots) {
+  check_no_needless_drop(seed, slots)
+}
+
+test "no drop is needless in 900 crowded steps" {
+  for seed in 0..300 {
+    for slots in 1..=3 { check_no_needless_drop(u64(seed), slots) }
+  }
 }
