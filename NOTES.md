@@ -11,7 +11,7 @@
 2. A terminal holds at most one slot, and the occupied slots add up to the connected terminals.
 3. A handover is one step. Nobody sees the terminal with two slots or with none, or takes its old slot halfway through.
 4. A terminal only gets a slot on a satellite that's above the minimum elevation from where it stands.
-5. A terminal without a slot is counted as dropped, and it's only dropped when no satellite that it sees has a free slot.
+5. A terminal without a slot is counted as dropped, and it's only dropped when no satellite that it sees has a free slot. It never gives up its slot while waiting for the step's other handovers could get it another.
 6. The same input gives the same run on any number of cores, so a replay shows what happened in the run that was reported.
 
 ## Other rules
@@ -19,9 +19,9 @@
 - Nothing is seen between steps. A terminal keeps its satellite until the first step at which that's no longer above the minimum elevation, and exactly at the minimum isn't above it.
 - A terminal prefers a rising satellite to a setting one, then the higher one, then the earlier in the file. It takes the best one that has a free slot. A satellite is rising if it will be higher a second later.
 - Nobody is moved off a visible satellite to make room. So "ran out" means that a terminal found no free slot under these rules, though a central planner might have fitted it in.
-- Handovers come before new connections, and go in the file's order. A terminal waits while other handovers might still make room, and then has one last try before it gives up its slot.
+- Handovers come before new connections, and go in the file's order, round after round. A terminal that can't move holds on to its slot while it's waiting for another, which means one that has yet to leave a satellite that it sees. When a round moves nobody, those that wait for nobody give up, and the rounds go on. One that sees no satellite gives up at its first turn.
 - Dropped terminals try again at every step, the longest dropped first, and then in the file's order.
-- A handover needs its new slot to be free first. If two terminals need each other's slots, one is dropped and may connect again in the same step. That counts as a drop that lasts 00:00:00, and not as a handover.
+- A handover needs its new slot to be free first. If two or more terminals wait only for each other, the first in the file is dropped and the rounds go on. It may connect again in the same step. That counts as a drop that lasts 00:00:00, and not as a handover.
 - Getting no slot at the start is a drop. Connecting at the start or after a drop isn't a handover.
 - An outage is one drop however long it lasts, and its time is split between the two causes. So a terminal can count under both in the summary.
 - Worst minutes are ranked by dropped terminals, the earlier first in a tie. A minute with no drop, or with no step in it, isn't listed.

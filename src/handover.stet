@@ -1,5 +1,6 @@
 // How terminals get a slot, move it to another satellite, or lose it.
 import ./beams { Beams }
+import ./standstill
 
 // A terminal that needs a slot, because it has none or because its satellite has set.
 pub data Request {
@@ -113,13 +114,13 @@ pub fn settle(requests: [Request]) -> List<Event> {
 }
 
 // Takes each of these terminals off its satellite. One terminal's move can make room for another,
-// so nobody gives up until a whole round has moved nobody.
+// so nobody gives up until a whole round has moved nobody, and then only those that have to.
 fn hand_over(take leavers: List<Request>) -> List<Event> {
   claim before Beams.move(terminal, satellites) { was_asked(leavers, terminal, satellites) }
   claim every event in result { is_borne_out(event) }
   claim every Beams.release(terminal) returned _ { has_loss(result, terminal) }
 
-  var events = List<Event>(), fallback = Fallback.keep
+  var events = List<Event>(), giving_up = Set<Size>()
   while not leavers.is_empty() {
     invariant every request in leavers { (old leavers).has(request) }
 
@@ -127,6 +128,7 @@ fn hand_over(take leavers: List<Request>) -> List<Event> {
     for request in leavers {
       invariant every each in stuck { leavers.has(each) }
 
+      fallback: Fallback = if giving_up.has(request.terminal) { :give_up } else { :keep }
       if try_to_leave(request, fallback) is some(outcome) {
         events.push(Event { terminal: request.terminal, outcome })
       } else {
@@ -134,7 +136,7 @@ fn hand_over(take leavers: List<Request>) -> List<Event> {
       }
     }
 
-    if stuck.size == leavers.size { fallback = :give_up }
+    if stuck.size == leavers.size { giving_up = standstill.who_gives_up(stuck) }
     leavers = stuck
   }
 

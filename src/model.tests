@@ -89,23 +89,44 @@ fn Frame.give_up(edit self, terminal: Size) {
   @gave_up[terminal] = true
 }
 
+// Returns this terminal and those that it waits for, directly or through others.
+fn Frame.waits_for(self, terminal: Size) -> List<Size> {
+  var found: List<Size> = [terminal], next = 0
+  while next < found.size {
+    for other, link in @after {
+      if @has_to_leave(other) and link is some(held) and @in_view[found[next]].has(held) {
+        found.push_unique(other)
+      }
+    }
+
+    next += 1
+  }
+
+  found
+}
+
+// Whether everyone that the terminal waits for is waiting for it too, and none of them is earlier.
+fn Frame.is_beyond_help(self, terminal: Size) -> Bool {
+  @has_to_leave(terminal)
+    and @waits_for(terminal).all(other => other >= terminal and @waits_for(other).has(terminal))
+}
+
 fn Frame.hand_over(edit self, slots: Size) {
-  loop {
+  var beyond_help = List.filled(@after.size, false)
+  while any terminal in 0..@after.size { @has_to_leave(terminal) } {
     at_start = copy @after
     for terminal in 0..@after.size {
       if not @has_to_leave(terminal) { continue }
-      if @in_view[terminal].is_empty() {
+      if @in_view[terminal].is_empty() or beyond_help[terminal] {
         @give_up(terminal)
       } else {
         _ = @take_best(terminal, slots)
       }
     }
 
-    if @after == at_start { break }
-  }
-
-  for terminal in 0..@after.size {
-    if @has_to_leave(terminal) and not @take_best(terminal, slots) { @give_up(terminal) }
+    if @after == at_start {
+      beyond_help = List.filled_by(@after.size, terminal => @is_beyond_help(terminal))
+    }
   }
 }
 

@@ -1,0 +1,26 @@
+// Each terminal is stuck on a satellite, and sees a list of others.
+fn giving_up(terminals: [(Size, List<Size>)]) -> List<Size> {
+  stuck = List.filled_by(terminals.size, terminal => {
+    (leaving, visible) = terminals[terminal]
+    Request { terminal, leaving, visible, needed_since: 0s }
+  })
+
+  who_gives_up(stuck).keys()
+}
+
+test "those that wait for nobody give up, and those that wait for them hold on" {
+  expect giving_up([(0, [1]), (1, [2]), (2, [9]), (2, [8, 9])]) == [2, 3]
+}
+
+test "the first of each ring gives up, and one that only waits for a ring holds on" {
+  expect giving_up([(0, [1]), (1, [2]), (2, [1]), (3, [4]), (4, [3])]) == [1, 3]
+}
+
+test "a ring holds on while one of its terminals waits for someone outside it" {
+  expect giving_up([(0, [1]), (1, [0, 2]), (2, [9])]) == [2]
+  expect giving_up([(0, [1]), (1, [0, 2]), (2, [3]), (3, [2])]) == [2]
+}
+
+test "sharing a satellite with a ring doesn't put a terminal in it" {
+  expect giving_up([(0, [1]), (1, [0]), (1, [9])]) == [2]
+}
