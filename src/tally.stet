@@ -35,6 +35,28 @@ spec fn Tally.has_counted(self, terminal: Size, cause: Cause, time: Duration) ->
     and (cause is :none_in_view or @counted_as_no_free_slot.has(terminal))
 }
 
+// Whether this event begins one of the terminal's outages.
+spec fn is_new_drop(event: Event, terminal: Int, time: Duration) -> Bool {
+  event.terminal == terminal
+    and (event.outcome is :lost(_, _) or (event.outcome is :refused(_) and time == 0s))
+}
+
+// Whether every drop that `earlier` had counted, for a terminal or for a minute, is still counted.
+spec fn Tally.keeps_drops_of(self, earlier: Tally) -> Bool {
+  @terminals.size == earlier.terminals.size
+    and @minutes.size >= earlier.minutes.size
+    and every terminal, totals in earlier.terminals {
+      every cause: Cause {
+        if totals.time_dropped.has(cause) { @terminals[terminal].time_dropped.has(cause) }
+      }
+    }
+    and every index, minute in earlier.minutes {
+      @minutes[index].start == minute.start
+        and @minutes[index].dropped >= minute.dropped
+        and @minutes[index].no_free_slot >= minute.no_free_slot
+    }
+}
+
 pub fn Tally.new(satellites: Size, terminals: Size) -> Tally {
   Tally {
     satellites: List.filled(satellites, SatelliteTotals {}),
@@ -56,6 +78,14 @@ pub fn Tally.add_step(
       @has_counted(event.terminal, cause, time)
     }
   }
+
+  // The report lists a terminal as dropped by this count, so it has to be exact.
+  claim every terminal, totals in old @terminals {
+    @terminals[terminal].drops
+      == totals.drops + events.count(event => is_new_drop(event, terminal, time))
+  }
+
+  claim @keeps_drops_of(old self)
 
   for event in events {
     match event.outcome {
@@ -88,7 +118,8 @@ fn Tally.count_as_dropped(
   time: Duration,
   length: Duration,
 ) {
-  claim @has_counted(terminal, cause, time)
+  claim @has_counted(terminal, cause, time) and @keeps_drops_of(old self)
+  claim every other, totals in old @terminals { @terminals[other].drops == totals.drops }
   claim every other: Size {
     every earlier: Cause {
       if (old self).has_counted(other, earlier, time) { @has_counted(other, earlier, time) }
