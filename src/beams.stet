@@ -29,5 +29,9 @@ pub LockedTable is Beams {
     @table.release(terminal)
   }
 
-  fn snapshot(self) -> SlotTable { @table }
+  fn snapshot(self) -> SlotTable {
+    claim identical(result, @table)
+
+    @table
+  }
 }
