@@ -4,7 +4,11 @@
 - **Is "a number of beam slots per satellite" one number?** It's taken to be, so every satellite has the same number of slots.
 - **Does demand change over "the busiest hours"?** The spec gives terminals only a position, so every terminal wants a slot for the whole run.
 - **What is a minute's "drop count"?** The spec counts a terminal without a slot as dropped, so it's the number of terminals that had no slot at some step in that minute, and not just those that lost one then.
-- **Is a terminal that sees no satellite at all dropped?** It has no slot, so it is. The report keeps that cause apart from full satellites, since more slots wouldn't help.
+- **Is a terminal that sees no satellite at all dropped?** It has no slot, so it is. The report keeps that cause apart from full satellites, since more slots wouldn't help. So capacity can have "held" with every terminal dropped, and a minute with poor coverage can rank as worse than one with full satellites. The alternative is to rank minutes by "no free slot", and to put poor coverage in the verdict.
+- **Should the load be spread over the satellites?** Each terminal takes the best satellite that has room and stays there, and the answer depends heavily on that. README.md's example needs about 98 slots to hold, where a central planner who could move any terminal at any step would need 50.
+- **May terminals swap slots in one step?** It's taken that they may not, since the spec makes each handover a step of its own. So one of them is dropped, perhaps for 00:00:00, and that alone makes capacity "run out".
+- **Should a long step be refused?** Any step is accepted, and the report doesn't show it, though a long one misses the peaks. README.md's example holds with about 98 slots at `--step 10s`, but with 78 at `--step 10m`.
+- **Are names that look alike the same name?** They're compared byte for byte. The report leaves out invisible direction marks, so a name that has one can't be copied from it into `--replay`.
 
 ## Rules that must always hold
 1. No satellite ever has more terminals than it has slots.
