@@ -15,7 +15,7 @@
 2. A terminal holds at most one slot, and the occupied slots add up to the connected terminals.
 3. A handover is one step. Nobody sees the terminal with two slots or with none, or takes its old slot halfway through.
 4. A terminal only gets a slot on a satellite that's above the minimum elevation from where it stands.
-5. A terminal without a slot is counted as dropped, and it's only dropped when no satellite that it sees has a free slot. It never gives up its slot while waiting for the step's other handovers could get it another.
+5. A terminal without a slot is counted as dropped, and it's only dropped when no satellite that it sees has a free slot. It never gives up its slot while waiting for the step's other handovers could get it another, unless those are waiting for its own slot.
 6. The same input gives the same run on any number of cores, so a replay shows what happened in the run that was reported.
 
 ## Other rules
