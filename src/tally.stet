@@ -13,17 +13,32 @@ pub data TerminalTotals {
 // satellite in view full.
 pub data Minute { start: Duration, dropped: Size = 0, no_free_slot: Size = 0 }
 
+// The terminals that were dropped in some stretch of time. Each counts only once.
+pub type DroppedTerminals {
+  pub readonly for_any_cause: Set<Size> = Set(),
+  pub readonly with_no_free_slot: Set<Size> = Set(),
+}
+
+pub fn DroppedTerminals.new() -> DroppedTerminals { DroppedTerminals {} }
+
+pub fn DroppedTerminals.add(edit self, terminal: Size, cause: Cause) {
+  @for_any_cause.add(terminal)
+  if cause is :no_free_slot { @with_no_free_slot.add(terminal) }
+}
+
+pub spec fn DroppedTerminals.has(self, terminal: Size, cause: Cause) -> Bool {
+  @for_any_cause.has(terminal) and (cause is :none_in_view or @with_no_free_slot.has(terminal))
+}
+
 pub type Tally {
   pub readonly satellites: List<SatelliteTotals>,
   pub readonly terminals: List<TerminalTotals>,
   minutes: List<Minute> = [],  // Only those with a drop.
-  // The terminals that the last of those minutes has counted, since each counts only once.
-  counted_as_dropped: Set<Size> = Set(),
-  counted_as_no_free_slot: Set<Size> = Set(),
+  in_last_minute: DroppedTerminals = DroppedTerminals(),
 }
   claim if @minutes.last() is some(minute) {
-    minute.dropped == @counted_as_dropped.size
-      and minute.no_free_slot == @counted_as_no_free_slot.size
+    minute.dropped == @in_last_minute.for_any_cause.size
+      and minute.no_free_slot == @in_last_minute.with_no_free_slot.size
   }
 
 // Whether the terminal counts as dropped for this cause, in the minute of `time` and in the run.
@@ -31,8 +46,7 @@ spec fn Tally.has_counted(self, terminal: Size, cause: Cause, time: Duration) ->
   terminal < @terminals.size
     and @terminals[terminal].time_dropped.has(cause)
     and @minutes.last()?.start == time.round_down(1m)
-    and @counted_as_dropped.has(terminal)
-    and (cause is :none_in_view or @counted_as_no_free_slot.has(terminal))
+    and @in_last_minute.has(terminal, cause)
 }
 
 // Whether this event begins one of the terminal's outages.
@@ -131,13 +145,13 @@ fn Tally.count_as_dropped(
   start = time.round_down(1m)
   if @minutes.last()?.start != start {
     @minutes.push(Minute { start })
-    @counted_as_dropped.clear()
-    @counted_as_no_free_slot.clear()
+    @in_last_minute = DroppedTerminals()
   }
 
+  @in_last_minute.add(terminal, cause)
   edit minute = @minutes[@minutes.size - 1]
-  if @counted_as_dropped.add(terminal) { minute.dropped += 1 }
-  if cause is :no_free_slot and @counted_as_no_free_slot.add(terminal) { minute.no_free_slot += 1 }
+  minute.dropped = @in_last_minute.for_any_cause.size
+  minute.no_free_slot = @in_last_minute.with_no_free_slot.size
 }
 
 // Returns up to `count` minutes, with the most dropped terminals first. The earlier wins a tie.
