@@ -28,13 +28,18 @@ fn with_tool(scene: fn()) {
 test "the report on a pass that was worked out by hand" with scenarios {
   stdout = """
     Beam capacity ran out in 00:08:00
-    satellites           3
-    slots per satellite  1
-    terminals            3
-    handovers            1
-    terminals dropped    3
-      with no free slot  1
-      with none in view  3
+    satellites                3
+    slots per satellite       1
+    terminals                 3
+    handovers                 1
+    terminals dropped         3
+      with no free slot       1
+      with none in view       3
+    availability         50.00%
+
+    Hours
+    hour      peak active  dropped  no free slot  availability
+    00:00:00            3        3             1        50.00%
 
     Worst minutes
     minute    dropped  no free slot
@@ -66,7 +71,7 @@ test "with enough slots and coverage, capacity holds and nobody is dropped" with
     write_file("terminals.csv", terminals.replace("pole,90,0\n", ""))
     report = run_command("{pass} --slots 2 --duration 7m").stdout
     expect report.starts_with("Beam capacity held")
-    expect report.contains("handovers            2\nterminals dropped    0\n")
+    expect report.contains("handovers                  2\nterminals dropped          0\n")
     expect report.contains("Worst minutes\nnone\n")
       and report.ends_with("Dropped terminals\nnone\n")
   })
@@ -84,7 +89,8 @@ test "by default a run lasts an hour, in steps of 10 s, and lists ten minutes" w
 test "capacity holds if terminals are only dropped with no satellite in view" with scenarios {
   with_tool(() => {
     report = run_command("{pass} --slots 2 --duration 8m").stdout
-    expect report.starts_with("Beam capacity held") and report.contains("with none in view  3\n")
+    expect report.starts_with("Beam capacity held")
+      and report.contains("with none in view       3\n")
   })
 }
 
@@ -143,13 +149,18 @@ const crossing = "orbits.csv terminals.csv --slots 1 --min-elevation 25 --step 5
 test "a drop that lasts no time counts in every part of the report" with scenarios {
   stdout = """
     Beam capacity ran out in 00:06:00
-    satellites           2
-    slots per satellite  1
-    terminals            2
-    handovers            1
-    terminals dropped    1
-      with no free slot  1
-      with none in view  0
+    satellites                 2
+    slots per satellite        1
+    terminals                  2
+    handovers                  1
+    terminals dropped          1
+      with no free slot        1
+      with none in view        0
+    availability         100.00%
+
+    Hours
+    hour      peak active  dropped  no free slot  availability
+    00:00:00            2        1             1       100.00%
 
     Worst minutes
     minute    dropped  no free slot
@@ -190,7 +201,7 @@ test "when two full satellites change places, only one terminal is dropped" with
       "name,latitude_deg,longitude_deg\na1,0,0\na2,0,0\na3,0,0\nb1,0,20\nb2,0,20\nb3,0,20\n",
     )
     report = run_command(crossing.replace("--slots 1", "--slots 3")).stdout
-    expect report.contains("handovers            5\nterminals dropped    1\n")
+    expect report.contains("handovers                  5\nterminals dropped          1\n")
   })
 }
 

@@ -1,18 +1,27 @@
 // Runs a scenario and writes up what happened.
 import unicode
 import ./handover { Cause }
+import ./hours { Hours, Usage }
 import ./simulation { Scenario }
 import ./tally { Tally, TerminalTotals }
 
 // The short sections come first, as the other two can have thousands of lines.
 pub fn report(scenario: Scenario, worst_minutes: Int) -> Text {
-  var tally = Tally(scenario.satellites.size, scenario.terminals.size)
-  simulation.run(
-    scenario,
-    step => tally.add_step(step.time, step.length, step.events, step.occupied),
-  )
+  var tally = Tally(scenario.satellites.size, scenario.terminals.size), hours = Hours()
+  simulation.run(scenario, step => {
+    tally.add_step(step.time, step.length, step.events, step.occupied)
+    hours.add_step(
+      step.time,
+      step.length,
+      step.events,
+      scenario.terminals.size,
+      step.occupied.sum(),
+    )
+  })
+
   sections = [
-    summary(scenario, tally),
+    summary(scenario, tally, hours.whole_run),
+    hours_section(hours),
     minutes_section(tally, worst_minutes),
     satellites_section(scenario, tally),
     terminals_section(scenario, tally),
@@ -21,7 +30,7 @@ pub fn report(scenario: Scenario, worst_minutes: Int) -> Text {
   sections.join("\n")
 }
 
-fn summary(scenario: Scenario, tally: Tally) -> Text {
+fn summary(scenario: Scenario, tally: Tally, usage: Usage) -> Text {
   no_free_slot = tally.terminals.count(totals => totals.time_dropped.has(:no_free_slot))
   none_in_view = tally.terminals.count(totals => totals.time_dropped.has(:none_in_view))
   verdict = if no_free_slot == 0 { "held" } else { "ran out" }
@@ -33,10 +42,31 @@ fn summary(scenario: Scenario, tally: Tally) -> Text {
     ["terminals dropped", "{tally.terminals.count(totals => totals.drops > 0)}"],
     ["  with no free slot", "{no_free_slot}"],
     ["  with none in view", "{none_in_view}"],
+    ["availability", availability_cell(usage)],
   ]
 
   "Beam capacity {verdict} in {clock_time(scenario.duration)}\n"
     + unicode.format_table(rows, [:left, :right])
+}
+
+fn hours_section(hours: Hours) -> Text {
+  var rows = List<List<Text>>()
+  for hour in hours.list {
+    rows.push([
+      clock_time(hour.start),
+      "{hour.peak_active}",
+      "{hour.dropped}",
+      "{hour.no_free_slot}",
+      availability_cell(hour.usage),
+    ])
+  }
+
+  section("Hours", ["hour", "peak active", "dropped", "no free slot", "availability"], rows)
+}
+
+fn availability_cell(usage: Usage) -> Text {
+  hundredths = usage.availability() else return "-"
+  "{hundredths / 100}.{(hundredths % 100).zero_pad(2)}%"
 }
 
 fn minutes_section(tally: Tally, count: Int) -> Text {
@@ -87,7 +117,7 @@ fn time_cell(totals: TerminalTotals, cause: Cause) -> Text {
 fn section(title: Str, take header: List<Text>, take rows: List<List<Text>>) -> Text {
   if rows.is_empty() { return "{title}\nnone\n" }
   rows.insert(0, header)
-  "{title}\n" + unicode.format_table(rows, [:left, :right, :right, :right])
+  "{title}\n" + unicode.format_table(rows, [:left, :right, :right, :right, :right])
 }
 
 // Formats a time as hours, minutes and seconds. The hours go on past 24.

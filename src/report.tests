@@ -15,6 +15,20 @@ fn count_terminals(frames: [Frame], is_counted: fn(Size) -> Bool) -> Int {
   List.filled_by(frames[0].after.size, terminal => is_counted(terminal)).count(each => each)
 }
 
+fn expected_availability(frames: [Frame]) -> Text {
+  var active = 0, connected = 0
+  for frame in frames {
+    for link in frame.after {
+      active += frame.length.seconds()
+      if link is not none { connected += frame.length.seconds() }
+    }
+  }
+
+  if active == 0 { return "-" }
+  digits = (connected * 10_000 / active).zero_pad(3)
+  "{digits.first_bytes(digits.size - 2)}.{digits.last_bytes(2)}%"
+}
+
 fn expected_summary(scenario: Scenario, frames: [Frame]) -> List<Text> {
   no_free_slot = count_terminals(frames, each => was_dropped_for(frames, each, :no_free_slot))
   none_in_view = count_terminals(frames, each => was_dropped_for(frames, each, :none_in_view))
@@ -28,7 +42,18 @@ fn expected_summary(scenario: Scenario, frames: [Frame]) -> List<Text> {
     "terminals dropped {count_terminals(frames, each => was_dropped(frames, each))}",
     "with no free slot {no_free_slot}",
     "with none in view {none_in_view}",
+    "availability {expected_availability(frames)}",
   ]
+}
+
+fn expected_hours(frames: [Frame]) -> List<Text> {
+  frames.chunks_by(frame => frame.time.seconds() / 3600).map(hour => {
+    start = 1h * (hour[0].time.seconds() / 3600)
+    peak = hour[0].after.size
+    dropped = count_terminals(hour, each => was_dropped(hour, each))
+    no_free_slot = count_terminals(hour, each => was_dropped_for(hour, each, :no_free_slot))
+    "{clock_time(start)} {peak} {dropped} {no_free_slot} {expected_availability(hour)}"
+  })
 }
 
 fn expected_minutes(frames: [Frame], worst: Int) -> List<Text> {
@@ -100,6 +125,7 @@ fn check_report_against_model(seed: u64, worst: Int) {
   scenario = world.scenario
   frames = model.run(world)
   expected = expected_summary(scenario, frames)
+    + titled("Hours", "hour peak active dropped no free slot availability", expected_hours(frames))
     + titled("Worst minutes", "minute dropped no free slot", expected_minutes(frames, worst))
     + titled(
       "Handovers per satellite",

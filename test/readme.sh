@@ -7,8 +7,8 @@ project=$(dirname "$0")/..
 "$PROGRAM" orbits.csv terminals.csv --slots 64 --min-elevation 25 > report
 "$PROGRAM" orbits.csv terminals.csv --slots 64 --min-elevation 25 --replay lagos-19 > history
 
-sed -n '/^    Beam capacity/,/with none in view/s/^    //p' "$project/README.md" > shown
-head -n 8 report | diff shown -
+sed -n '/^    Beam capacity/,/^    availability/s/^    //p' "$project/README.md" > shown
+head -n 9 report | diff shown -
 
 sed -n 's/^    \([0-9][0-9]:\)/\1/p' "$project/README.md" > shown
 [ -s shown ] || { echo "README.md shows no replay"; exit 1; }

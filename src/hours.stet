@@ -1,0 +1,63 @@
+// Adds up demand, drops and availability for each hour of a run.
+import ./handover { Event }
+import ./tally { DroppedTerminals }
+
+// How long terminals were active, and connected, added up over all of them. A long run with many
+// terminals has more of those seconds than a Duration can hold.
+pub data Usage { active_seconds: i128 = 0, connected_seconds: i128 = 0 }
+
+fn Usage.add(edit self, length: Duration, active: Size, connected: Size) {
+  @active_seconds += i128(active) * length.seconds()
+  @connected_seconds += i128(connected) * length.seconds()
+}
+
+// Returns the connected share of the active time, in hundredths of a percent.
+pub fn Usage.availability(self) -> Int? {
+  if @active_seconds == 0 { return none }
+  Int(@connected_seconds * 10_000 / @active_seconds)
+}
+
+pub data Hour {
+  start: Duration,
+  peak_active: Size = 0,
+  dropped: Size = 0,
+  no_free_slot: Size = 0,
+  usage: Usage = Usage {},
+}
+
+pub type Hours {
+  pub readonly list: List<Hour> = [],  // Only those in which a step began.
+  pub readonly whole_run: Usage = Usage {},
+  in_last_hour: DroppedTerminals = DroppedTerminals(),
+}
+
+pub fn Hours.new() -> Hours { Hours {} }
+
+// Adds the step that begins at `time`, wholly to that hour. Steps have to come in order.
+pub fn Hours.add_step(
+  edit self,
+  time: Duration,
+  length: Duration,
+  events: [Event],
+  active: Size,
+  connected: Size,
+) {
+  start = time.round_down(1h)
+  if @list.last()?.start != start {
+    @list.push(Hour { start })
+    @in_last_hour = DroppedTerminals()
+  }
+
+  for event in events {
+    if event.outcome is :lost(_, cause) | :refused(cause) {
+      @in_last_hour.add(event.terminal, cause)
+    }
+  }
+
+  edit hour = @list[@list.size - 1]
+  hour.peak_active = max(hour.peak_active, active)
+  hour.dropped = @in_last_hour.for_any_cause.size
+  hour.no_free_slot = @in_last_hour.with_no_free_slot.size
+  hour.usage.add(length, active, connected)
+  @whole_run.add(length, active, connected)
+}
