@@ -20,7 +20,8 @@ pub type Outcome =
   | handed_over(from: Size, to: Size)
   | lost(from: Size, cause: Cause)
   | connected(to: Size)
-  | refused(cause: Cause)  // It ends the step without a slot.
+  | refused(cause: Cause)   // It ends the step without a slot.
+  | went_idle(from: Size?)  // It wants no slot now, and has released any that it had.
 
 pub data Event { terminal: Size, outcome: Outcome }
 
@@ -38,6 +39,7 @@ pub spec fn is_borne_out(event: Event) -> Bool {
       :handed_over(_, to) | :connected(to) => found == to
       :lost(_, cause) | :refused(cause) =>
         found is none and (cause is :none_in_view) == satellites.is_empty()
+      :went_idle(_) => false
     }
   }
 }

@@ -1,6 +1,7 @@
 import math { pi }
 import random
 import ./beams { LockedTable }
+import ./demand { Window }
 import ./simulation { Satellite, Scenario, Seconds, Terminal }
 import ./sky { Orbit, Site }
 import ./slots { SlotTable }
@@ -98,3 +99,28 @@ pub fn varied_world(seed: u64) -> World {
 
   world
 }
+
+// A varied world in which most terminals come and go. Windows begin and end on a step or between
+// two, and about half run past midnight. Some of these runs last for days.
+pub fn busy_world(seed: u64) -> World {
+  var rng = random.new(~seed), world = varied_world(seed)
+  if seed % 4 == 1 {
+    world.scenario.step *= 200
+    world.scenario.duration *= 200
+  }
+
+  half_step = (world.scenario.step / 2).round_down(1s)
+  choices = min(world.scenario.duration + half_step * 2, 24h) / half_step
+  for edit terminal in world.scenario.terminals {
+    for _ in 0..rng.below(4) {
+      from = half_step * rng.below(choices)
+      until = if rng.below(8) == 0 { 24h } else { half_step * rng.below(choices) }
+      if from != until { terminal.windows.push(Window { from, until }) }
+    }
+  }
+
+  world
+}
+
+// Returns the seed's world without windows, and then the one with them.
+pub fn both_worlds(seed: u64) -> List<World> { [varied_world(seed), busy_world(seed)] }

@@ -13,10 +13,10 @@ import ./simulation { Scenario, Seconds }
 import ./sky { MinElevation }
 import ./slots
 
-// There's no way to get or lose a slot that goes around the rules on `run_step` and `claim_slot`.
+// There's no way to get or lose a slot that goes around the rules on the functions named here.
 claim never uses Beams.move except [simulation.run_step]
 claim never uses slots.SlotTable.move except [Beams.move]
-claim never uses Beams.release except [handover.claim_slot]
+claim never uses Beams.release except [handover.claim_slot, simulation.release_idle]
 claim never uses slots.SlotTable.release except [Beams.move, Beams.release]
 
 // Simulates terminals handing over between satellites, and reports whether the beam slots suffice.

@@ -4,12 +4,14 @@
 // The two geometries differ by under a millionth of a degree, which is too little to decide a
 // choice in a random world.
 import ./handover { Cause }
-import ./helpers { World, textbook_elevation, varied_world }
+import ./helpers { World, busy_world, textbook_elevation, varied_world }
 
 // Who held which slot at one step. Each list has an item for each terminal.
 pub data Frame {
   time: Duration,
   length: Duration,
+  was_active: List<Bool>,  // At the last step. Before the first, nobody was.
+  active: List<Bool>,
   in_view: List<List<Size>>,  // Best first.
   before: List<Size?>,
   after: List<Size?>,
@@ -18,12 +20,20 @@ pub data Frame {
 
 // Why the terminal was without a slot at some point in this step, if it was.
 pub fn Frame.dropped_for(self, terminal: Size) -> Cause? {
+  if not @active[terminal] { return none }
   if @after[terminal] is not none and not @gave_up[terminal] { return none }
   if @in_view[terminal].is_empty() { :none_in_view } else { :no_free_slot }
 }
 
 pub fn Frame.is_handover(self, terminal: Size) -> Bool {
-  @before[terminal] is not none and @after[terminal] != @before[terminal] and not @gave_up[terminal]
+  @active[terminal]
+    and @before[terminal] is not none
+    and @after[terminal] != @before[terminal]
+    and not @gave_up[terminal]
+}
+
+pub fn Frame.becomes_active(self, terminal: Size) -> Bool {
+  @active[terminal] and not @was_active[terminal]
 }
 
 pub fn run(world: World) -> List<Frame> {
@@ -36,10 +46,16 @@ pub fn run(world: World) -> List<Frame> {
     var frame = Frame {
       time,
       length: min(scenario.step, scenario.duration - time),
+      was_active: frames.last()?.active else List.filled(count, false),
+      active: List.filled_by(count, terminal => is_active(world, time, terminal)),
       in_view: List.filled_by(count, terminal => in_view(world, time, terminal)),
       before: links,
       after: links,
       gave_up: List.filled(count, false),
+    }
+
+    for terminal in 0..count {
+      if not frame.active[terminal] { frame.after[terminal] = none }
     }
 
     frame.hand_over(scenario.slots_per_satellite)
@@ -49,6 +65,19 @@ pub fn run(world: World) -> List<Frame> {
   }
 
   frames
+}
+
+// Lays each window out on every day up to this time, beginning with the day before the run.
+pub fn is_active(world: World, time: Duration, terminal: Size) -> Bool {
+  windows = world.scenario.terminals[terminal].windows
+  for day in -1..=time / 24h {
+    for window in windows {
+      last_day = if window.until < window.from { day + 1 } else { day }
+      if 24h * day + window.from <= time < 24h * last_day + window.until { return true }
+    }
+  }
+
+  windows.is_empty()
 }
 
 pub fn elevation(world: World, time: Duration, terminal: Size, satellite: Size) -> F64 {
@@ -130,12 +159,16 @@ fn Frame.hand_over(edit self, slots: Size) {
   }
 }
 
+fn Frame.joins_queue(self, terminal: Size) -> Bool {
+  @gave_up[terminal] or @becomes_active(terminal)
+}
+
 fn Frame.connect(edit self, slots: Size, earlier: [Frame]) {
   var queue = List<(Duration, Size)>()
   for terminal, link in @after {
-    if link is not none { continue }
-    last_lost = earlier.last_where(frame => frame.gave_up[terminal])?.time else 0s
-    queue.push((if @gave_up[terminal] { @time } else { last_lost }, terminal))
+    if link is not none or not @active[terminal] { continue }
+    last_joined = earlier.last_where(frame => frame.joins_queue(terminal))?.time else 0s
+    queue.push((if @joins_queue(terminal) { @time } else { last_joined }, terminal))
   }
 
   for (_, terminal) in queue.sorted() { _ = @take_best(terminal, slots) }
@@ -159,4 +192,21 @@ test "the eventful seeds have handovers, both causes of a drop, and a drop that 
       any terminal, gave_up in frame.gave_up { gave_up and frame.dropped_for(terminal) == cause }
     }
   }
+}
+
+test "in their busy worlds, terminals go idle and come back in every way" {
+  var released = Set<Bool>(), had_set = Set<Bool>(), came_back = Set<Cause?>()
+  frames = eventful_seeds.flat_map(seed => run(busy_world(seed)))
+  for frame in frames.filter(each => each.time > 0s) {
+    for terminal, link in frame.before {
+      if frame.becomes_active(terminal) { came_back.add(frame.dropped_for(terminal)) }
+      if frame.was_active[terminal] and not frame.active[terminal] {
+        released.add(link is not none)
+        if link is some(satellite) { had_set.add(not frame.in_view[terminal].has(satellite)) }
+      }
+    }
+  }
+
+  expect released.size == 2 and had_set.size == 2 and came_back.size == 3
+  expect frames.any(frame => frame.time > 24h)
 }

@@ -18,7 +18,7 @@ pub fn history(scenario: Scenario, terminal: Size) -> Text {
       lines.add("{clock_time(step.time)}  {change}\n")
       dropped_for = match event.outcome {
         :lost(_, cause) | :refused(cause) => cause
-        :connected(_) | :handed_over(_, _) => none
+        :connected(_) | :handed_over(_, _) | :went_idle(_) => none
       }
     }
   })
@@ -33,6 +33,8 @@ fn describe(outcome: Outcome, was_dropped: Bool, scenario: Scenario, sky: Sky, s
     :lost(from, cause) => "dropped from {name(scenario, from)}: {cause.description}"
     :refused(cause) if was_dropped => "still dropped: {cause.description}"
     :refused(cause) => "dropped: {cause.description}"
+    :went_idle(some(from)) => "idle, released {name(scenario, from)}"
+    :went_idle(none) => "idle"
   }
 }
 

@@ -1,15 +1,19 @@
 // These tests work out a terminal's history from the slots that it held in the plain model.
-import ./helpers { World, varied_world }
+import ./helpers { World, both_worlds }
 import ./model { Frame }
 
 // Returns what changed for the terminal in this step. `was_dropped_for` is how it ended the last.
 fn changes(world: World, frame: Frame, terminal: Size, was_dropped_for: Cause?) -> List<Text> {
   var lines = List<Text>()
   from = frame.before[terminal].map(satellite => world.scenario.satellites[satellite].name) else ""
+  if not frame.active[terminal] and (frame.was_active[terminal] or frame.time == 0s) {
+    lines.push(if frame.before[terminal] is none { "idle" } else { "idle, released {from}" })
+  }
+
   if frame.dropped_for(terminal) is some(cause) {
     if frame.gave_up[terminal] {
       lines.push("dropped from {from}: {cause.description}")
-    } else if frame.time == 0s {
+    } else if frame.becomes_active(terminal) {
       lines.push("dropped: {cause.description}")
     } else if was_dropped_for != cause {
       lines.push("still dropped: {cause.description}")
@@ -46,12 +50,14 @@ fn check_history(world: World, frames: [Frame], terminal: Size) {
 }
 
 test "a replay tells every change in the slot that a terminal held" (seed: u64, pick: u8) {
-  world = varied_world(seed)
-  check_history(world, model.run(world), Int(pick) % world.places.size)
+  for world in both_worlds(seed) {
+    check_history(world, model.run(world), Int(pick) % world.places.size)
+  }
 }
 
 test "every terminal's replay matches the model's in eventful runs" {
-  world = varied_world(each(model.eventful_seeds))
-  frames = model.run(world)
-  for terminal in 0..world.places.size { check_history(world, frames, terminal) }
+  for world in both_worlds(each(model.eventful_seeds)) {
+    frames = model.run(world)
+    for terminal in 0..world.places.size { check_history(world, frames, terminal) }
+  }
 }

@@ -9,14 +9,9 @@ import ./tally { Tally, TerminalTotals }
 pub fn report(scenario: Scenario, worst_minutes: Int) -> Text {
   var tally = Tally(scenario.satellites.size, scenario.terminals.size), hours = Hours()
   simulation.run(scenario, step => {
-    tally.add_step(step.time, step.length, step.events, step.occupied)
-    hours.add_step(
-      step.time,
-      step.length,
-      step.events,
-      scenario.terminals.size,
-      step.occupied.sum(),
-    )
+    tally.add_step(step.time, step.length, step.statuses, step.events, step.occupied)
+    active = step.statuses.count(status => status.is_active)
+    hours.add_step(step.time, step.length, step.events, active, connected: step.occupied.sum())
   })
 
   sections = [

@@ -1,6 +1,6 @@
 // These tests work out the whole report from who held which slot in the plain model.
 // simulation.tests shows that those are the slots that are really held, in the same worlds.
-import ./helpers { varied_world }
+import ./helpers { World, both_worlds }
 import ./model { Frame }
 
 fn was_dropped(frames: [Frame], terminal: Size) -> Bool {
@@ -18,8 +18,8 @@ fn count_terminals(frames: [Frame], is_counted: fn(Size) -> Bool) -> Int {
 fn expected_availability(frames: [Frame]) -> Text {
   var active = 0, connected = 0
   for frame in frames {
-    for link in frame.after {
-      active += frame.length.seconds()
+    for terminal, link in frame.after {
+      if frame.active[terminal] { active += frame.length.seconds() }
       if link is not none { connected += frame.length.seconds() }
     }
   }
@@ -49,7 +49,7 @@ fn expected_summary(scenario: Scenario, frames: [Frame]) -> List<Text> {
 fn expected_hours(frames: [Frame]) -> List<Text> {
   frames.chunks_by(frame => frame.time.seconds() / 3600).map(hour => {
     start = 1h * (hour[0].time.seconds() / 3600)
-    peak = hour[0].after.size
+    peak = hour.map(frame => frame.active.count(each => each)).max() else panic("it has a step")
     dropped = count_terminals(hour, each => was_dropped(hour, each))
     no_free_slot = count_terminals(hour, each => was_dropped_for(hour, each, :no_free_slot))
     "{clock_time(start)} {peak} {dropped} {no_free_slot} {expected_availability(hour)}"
@@ -102,8 +102,9 @@ fn expected_terminals(scenario: Scenario, frames: [Frame]) -> List<Text> {
   var ranked = List<(Bool, Duration, Size, Text)>()
   for terminal, each in scenario.terminals {
     if not was_dropped(frames, terminal) { continue }
-    at_start = if frames[0].after[terminal] is none { 1 } else { 0 }
-    drops = at_start + frames.count(frame => frame.gave_up[terminal])
+    refusals =
+      frames.count(frame => frame.becomes_active(terminal) and frame.after[terminal] is none)
+    drops = refusals + frames.count(frame => frame.gave_up[terminal])
     waited = time_without_slot(frames, terminal, :no_free_slot)
     unseen = time_without_slot(frames, terminal, :none_in_view)
     times = [waited, unseen].map(time => if time is some(known) { clock_time(known) } else { "-" })
@@ -120,8 +121,7 @@ fn titled(title: Text, header: Text, rows: List<Text>) -> List<Text> {
   lines + rows
 }
 
-fn check_report_against_model(seed: u64, worst: Int) {
-  world = varied_world(seed)
+fn check_report_against_model(world: World, worst: Int) {
   scenario = world.scenario
   frames = model.run(world)
   expected = expected_summary(scenario, frames)
@@ -144,9 +144,10 @@ fn check_report_against_model(seed: u64, worst: Int) {
 type Worst = Int where 1 <= it <= 25
 
 test "every figure in the report follows from the slots that were held" (seed: u64, worst: Worst) {
-  check_report_against_model(seed, worst)
+  for world in both_worlds(seed) { check_report_against_model(world, worst) }
 }
 
 test "the report matches the model's in eventful runs" {
-  check_report_against_model(each(model.eventful_seeds), worst: each(3, 1000))
+  worst = each(3, 1000)
+  for world in both_worlds(each(model.eventful_seeds)) { check_report_against_model(world, worst) }
 }

@@ -1,6 +1,7 @@
 // Runs a scenario, one step of time after another.
 import parallel
 import ./beams { Beams, LockedTable }
+import ./demand { Status, Window }
 import ./groups
 import ./handover { Event, Request }
 import ./sky { MinElevation, Orbit, Site, Sky }
@@ -10,7 +11,7 @@ pub type Seconds = Duration
   where it >= 1s and it.round_down(1s) == it, "must be a whole number of seconds, and at least 1s"
 
 pub data Satellite { name: Text, orbit: Orbit }
-pub data Terminal { name: Text, site: Site }
+pub data Terminal { name: Text, site: Site, windows: List<Window> = [] }
 
 pub data Scenario {
   satellites: List<Satellite>,
@@ -21,11 +22,12 @@ pub data Scenario {
   step: Seconds,
 }
 
-// What happened at one time. A terminal that kept its slot has no event.
+// What happened at one time. A terminal that kept its slot, or stayed idle, has no event.
 pub data Step {
   time: Duration,
   length: Duration,  // The time until the next step, or until the run ends.
   sky: Sky,
+  statuses: List<Status>,  // One for each terminal.
   events: List<Event>,
   occupied: List<Size>,  // Each satellite's slots in use, once the step is settled.
 }
@@ -48,13 +50,17 @@ fn run_steps(scenario: Scenario, observe: fn(Step)) {
       if event.outcome is :lost(_, _) { dropped_at[event.terminal] = time }
     }
 
+    for terminal, status in step.statuses {
+      if status is :newly_active { dropped_at[terminal] = time }
+    }
+
     observe(step)
     time += step.length
   }
 }
 
 // Lets every terminal that needs a slot at this time try for one. `dropped_at` says when each last
-// lost its slot.
+// lost its slot or became active.
 fn run_step(scenario: Scenario, time: Duration, dropped_at: [Duration]) -> Step {
   claim result.time == time
 
@@ -87,15 +93,31 @@ fn run_step(scenario: Scenario, time: Duration, dropped_at: [Duration]) -> Step 
 
   orbits = scenario.satellites.map(satellite => satellite.orbit)
   sky = Sky(orbits, time, scenario.min_elevation_deg)
+  statuses = scenario.terminals.map(each => demand.status(each.windows, time, scenario.step))
   links = Beams.snapshot().links
+  var events = release_idle(statuses, links)
   decisions = parallel.filled_by(scenario.terminals.size, terminal => {
-    needed_since = if links[terminal] is none { dropped_at[terminal] } else { time }
+    if not statuses[terminal].is_active { return none }
+    is_waiting = statuses[terminal] is :still_active and links[terminal] is none
+    needed_since = if is_waiting { dropped_at[terminal] } else { time }
     decide(sky, terminal, scenario.terminals[terminal].site, links[terminal], needed_since)
   })
 
-  events = groups.settle_in_parallel(decisions.filter_map(decision => decision))
+  events += groups.settle_in_parallel(decisions.filter_map(decision => decision))
   length = min(scenario.step, scenario.duration - time)
-  Step { time, length, sky, events, occupied: Beams.snapshot().occupied }
+  Step { time, length, sky, statuses, events, occupied: Beams.snapshot().occupied }
+}
+
+// Frees the slots of the terminals that have just gone idle.
+fn release_idle(statuses: [Status], links: [Size?]) -> List<Event> {
+  var events = List<Event>()
+  for terminal, status in statuses {
+    if status is not :newly_idle { continue }
+    Beams.release(terminal)
+    events.push(Event { terminal, outcome: :went_idle(links[terminal]) })
+  }
+
+  events
 }
 
 spec fn Scenario.is_above_minimum(self, terminal: Int, satellite: Int, time: Duration) -> Bool {

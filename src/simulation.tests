@@ -1,5 +1,5 @@
 import ./handover { Cause }
-import ./helpers { World, random_world, slots_add_up, textbook_elevation, varied_world }
+import ./helpers { World, both_worlds, busy_world, random_world, slots_add_up, textbook_elevation }
 import ./model
 
 // Follows a run by its events alone, and holds each one to the spec's rules. It does its own
@@ -54,6 +54,7 @@ fn Auditor.check(edit self, step: Step) {
   @time = step.time
   for event in step.events {
     terminal = event.terminal
+    expect model.is_active(@world, @time, terminal) == (event.outcome is not :went_idle(_))
     match event.outcome {
       :handed_over(from, to) => {
         @check_release(terminal, from)
@@ -68,6 +69,10 @@ fn Auditor.check(edit self, step: Step) {
         @check_claim(terminal, to)
       }
       :refused(_) => {}
+      :went_idle(from) => {
+        expect @links[terminal] == from
+        @links[terminal] = none
+      }
     }
   }
 
@@ -77,7 +82,9 @@ fn Auditor.check(edit self, step: Step) {
       if event.terminal == terminal and event.outcome is :refused(cause) { cause } else { none }
     })
 
-    if link is some(satellite) {
+    if not model.is_active(@world, @time, terminal) {
+      expect link is none
+    } else if link is some(satellite) {
       expect causes.is_empty() and @degrees_above_minimum(terminal, satellite) > -rounding_deg
     } else {
       expect causes.size == 1
@@ -89,9 +96,20 @@ fn Auditor.check(edit self, step: Step) {
 type FewSlots = Int where 0 <= it <= 5
 
 test "every step of a run keeps the spec's rules" (seed: u64, slots: FewSlots) {
-  world = random_world(seed, terminals: 16, slots, duration: 20m)
+  audit(random_world(seed, terminals: 16, slots, duration: 20m))
+}
+
+fn audit(world: World) {
   var auditor = Auditor(world)
   run(world.scenario, step => auditor.check(step))
+}
+
+test "every step keeps the rules while terminals come and go" (seed: u64) {
+  audit(busy_world(seed))
+}
+
+test "eventful runs keep the rules while terminals come and go" {
+  audit(busy_world(each(model.eventful_seeds)))
 }
 
 test "a long and crowded run has every kind of event, and keeps the rules" {
@@ -110,8 +128,7 @@ test "a long and crowded run has every kind of event, and keeps the rules" {
   }
 }
 
-fn check_slots_against_model(seed: u64) {
-  world = varied_world(seed)
+fn check_slots_against_model(world: World) {
   var held = List<(Duration, List<Size?>)>()
   with Beams = empty_table(world.scenario) {
     run_steps(world.scenario, step => held.push((step.time, Beams.snapshot().links)))
@@ -121,15 +138,21 @@ fn check_slots_against_model(seed: u64) {
 }
 
 test "after every step, each terminal holds the slot that the plain model gives it" (seed: u64) {
-  check_slots_against_model(seed)
+  for world in both_worlds(seed) { check_slots_against_model(world) }
 }
 
 test "the slots match the model's in eventful runs" {
-  check_slots_against_model(each(model.eventful_seeds))
+  for world in both_worlds(each(model.eventful_seeds)) { check_slots_against_model(world) }
 }
 
 test "slots always match connected terminals, and the run is the same, however the cores interleave" {
-  scenario = random_world(7, terminals: 16, slots: 2, duration: 12m).scenario
+  var scenario = random_world(7, terminals: 16, slots: 2, duration: 12m).scenario
+  if each(false, true) {
+    for index, edit terminal in scenario.terminals {
+      terminal.windows.push(Window { from: 2m * (index % 5), until: 1m + 2m * (index % 4) })
+    }
+  }
+
   var expected = List<Event>(), events = List<Event>()
   run(scenario, step => expected.extend(step.events))
 

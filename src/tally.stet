@@ -1,10 +1,11 @@
 // Adds up a run's events, by satellite, by terminal and by minute.
+import ./demand { Status }
 import ./handover { Cause, Event }
 
 pub data SatelliteTotals { handovers_in: Int = 0, handovers_out: Int = 0, peak_slots: Size = 0 }
 
 pub data TerminalTotals {
-  drops: Int = 0,  // How often it lost its slot, or got none at the start.
+  drops: Int = 0,  // How often it lost its slot, or got none on becoming active.
   // How long it was dropped for each cause. That's 0s if it got a slot again in the same step.
   time_dropped: Map<Cause, Duration> = Map(),
 }
@@ -50,9 +51,9 @@ spec fn Tally.has_counted(self, terminal: Size, cause: Cause, time: Duration) ->
 }
 
 // Whether this event begins one of the terminal's outages.
-spec fn is_new_drop(event: Event, terminal: Int, time: Duration) -> Bool {
+spec fn is_new_drop(event: Event, terminal: Int, status: Status) -> Bool {
   event.terminal == terminal
-    and (event.outcome is :lost(_, _) or (event.outcome is :refused(_) and time == 0s))
+    and (event.outcome is :lost(_, _) or (event.outcome is :refused(_) and status is :newly_active))
 }
 
 // Whether every drop that `earlier` had counted, for a terminal or for a minute, is still counted.
@@ -83,9 +84,12 @@ pub fn Tally.add_step(
   edit self,
   time: Duration,
   length: Duration,
+  statuses: [Status],
   events: [Event],
   occupied: [Size],
 ) {
+  require statuses.size == @terminals.size
+
   // Every drop is counted, however short it is.
   claim every event in events {
     if event.outcome is :lost(_, cause) | :refused(cause) {
@@ -96,14 +100,14 @@ pub fn Tally.add_step(
   // The report lists a terminal as dropped by this count, so it has to be exact.
   claim every terminal, totals in old @terminals {
     @terminals[terminal].drops
-      == totals.drops + events.count(event => is_new_drop(event, terminal, time))
+      == totals.drops + events.count(event => is_new_drop(event, terminal, statuses[terminal]))
   }
 
   claim @keeps_drops_of(old self)
 
   for event in events {
     match event.outcome {
-      :connected(_) => {}
+      :connected(_) | :went_idle(_) => {}
       :handed_over(from, to) => {
         @satellites[from].handovers_out += 1
         @satellites[to].handovers_in += 1
@@ -113,7 +117,7 @@ pub fn Tally.add_step(
         @count_as_dropped(event.terminal, cause, time, 0s)
       }
       :refused(cause) => {
-        if time == 0s { @terminals[event.terminal].drops += 1 }
+        if statuses[event.terminal] is :newly_active { @terminals[event.terminal].drops += 1 }
         @count_as_dropped(event.terminal, cause, time, length)
       }
     }
