@@ -57,3 +57,84 @@ test "damaged input is read or refused, and never panics" (position: u16, new_by
   satellites = parse_satellites(bytes.utf8_lossy()) catch Invalid { .. } { return }
   expect 1 <= satellites.size <= 2
 }
+
+const demand_header = "terminal,from,until\n"
+
+// Returns the windows of the terminals a, b and c.
+fn windows(text: Str) -> List<List<(Duration, Duration)>> {
+  terminals = parse_demand(text, parse_terminals("{terminal_header}a,0,0\nb,0,0\nc,0,0"))
+  terminals.map(terminal => terminal.windows.map(window => (window.from, window.until)))
+}
+
+fn demand_error(rows: Str) -> Text {
+  _ = windows("{demand_header}{rows}") catch e { return e.message }
+  "accepted"
+}
+
+test "each window goes to its terminal, and the file is read like the others" {
+  text =
+    "until, note, terminal, from\r\n\r\n2:00,,c,22:00\r\n24:00, x , a , 0:00\r\n23:59:59,,c,9:05:07"
+  expect windows(text) == [[(0h, 24h)], [], [(22h, 2h), (9h + 5m + 7s, 24h - 1s)]]
+}
+
+test "every second of the day can be written as a time" (seconds: u32) {
+  time = Int(seconds) % 86_400
+  text = "{time / 3600}:{(time / 60 % 60).zero_pad(2)}:{(time % 60).zero_pad(2)}"
+  expect windows("{demand_header}a,{text},24:00")[0] == [(1s * time, 24h)]
+  expect windows("{demand_header}a,{text.pad_start(8, '0')},24:00:00")[0] == [(1s * time, 24h)]
+}
+
+test "a bad time is refused with its column, value and line" {
+  time = each(
+    "",
+    "9",
+    "9:",
+    ":30",
+    "9:5",
+    "009:00",
+    "9:000",
+    "9:60",
+    "9:00:",
+    "9:00:5",
+    "9:00:60",
+    "24:01",
+    "24:00:01",
+    "25:00",
+    "+9:00",
+    "-0:00",
+    "9:+5",
+    "9: 5",
+    "9:00:00.5",
+    "9:00:00:00",
+    "9:00pm",
+    "٩:00",
+  )
+
+  expect demand_error("a,1:00,2:00\nb,{time},2:00")
+    == "from: \"{time}\" isn't HH:MM or HH:MM:SS, from 00:00 to 23:59:59, on line 3"
+  expect demand_error("a,1:00,{time}")
+    == "until: \"{time}\" isn't HH:MM or HH:MM:SS, from 00:00 to 24:00, on line 2"
+}
+
+test "a window can't begin at 24:00, or end when it begins" {
+  expect demand_error("a,24:00,1:00").starts_with(`from: "24:00" isn't`)
+  expect demand_error("a,0:00,00:00:00")
+    == `until: "00:00:00" is the same time as from, "0:00", on line 2`
+}
+
+test "an unknown terminal, a missing column and a demand file with no rows are refused" {
+  expect demand_error("A,1:00,2:00") == `terminal: "A" isn't a terminal's name, on line 2`
+  expect windows("terminal,from\na,1:00") fails Invalid { .. }
+  expect windows(each("", demand_header)) fails Invalid {
+    message: "expected a header and at least one row",
+  }
+}
+
+test "a damaged demand file is read or refused, and never panics" (position: u16, new_byte: u8?) {
+  var bytes = copy "{demand_header}a,9:00,17:30:15\nb,22:00,24:00\n".bytes
+  index = Int(position) % bytes.size
+  if new_byte is some(byte) { bytes[index] = byte } else { bytes.truncate(index) }
+  found = windows(bytes.utf8_lossy()) catch Invalid { .. } { return }
+  expect 1 <= found.flatten().size <= 2
+  expect found.flatten().all(((from, until)) => from < 24h and from != until)
+}

@@ -1,6 +1,6 @@
 // handover ORBITS TERMINALS --slots N --min-elevation DEGREES
 //
-// Reads the command line and the two files, runs the simulation and prints what it found.
+// Reads the command line and the files, runs the simulation and prints what it found.
 import cli
 import io
 import system
@@ -9,7 +9,7 @@ import ./handover
 import ./input
 import ./replay
 import ./report
-import ./simulation { Scenario, Seconds }
+import ./simulation { Scenario, Seconds, Terminal }
 import ./sky { MinElevation }
 import ./slots
 
@@ -25,6 +25,7 @@ data Options {
   terminals: cli.File,          // CSV with name, latitude_deg, longitude_deg
   slots: Size,                  // beam slots on each satellite
   min_elevation: MinElevation,  // how far above the horizon a satellite has to be
+  demand: cli.File?,            // CSV with terminal, from, until: each terminal's daily hours
   duration: Seconds = 1h,       // how much time to simulate
   step: Seconds = 10s,          // the time between steps
   worst: MinuteCount = 10,      // how many of the worst minutes to list
@@ -48,6 +49,12 @@ fn read_file<T: Owned>(file: cli.File, parse: fn(Str) -> T fails input.Invalid) 
   parse(text) catch e { fail Failure.bad_input("{file.text()}: {e.message}") }
 }
 
+fn read_terminals(options: Options) -> List<Terminal> {
+  terminals = read_file(options.terminals, input.parse_terminals)
+  demand = options.demand else return terminals
+  read_file(demand, text => input.parse_demand(text, terminals))
+}
+
 fn run(options: Options) {
   // The report and the replay both keep to the limits that the planner gave.
   claim before simulation.run_step(scenario, _, _) {
@@ -60,7 +67,7 @@ fn run(options: Options) {
 
   scenario = Scenario {
     satellites: read_file(options.orbits, input.parse_satellites),
-    terminals: read_file(options.terminals, input.parse_terminals),
+    terminals: read_terminals(options),
     slots_per_satellite: options.slots,
     min_elevation_deg: options.min_elevation,
     duration: options.duration,
