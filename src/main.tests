@@ -258,3 +258,271 @@ test "a reader that goes away ends the tool with 141" with scenarios {
     expect process.wait_for_exit(1m) == 141
   })
 }
+
+// This one stays over longitude 0.
+const high = "high,35793,0,0,0\n"
+
+// Writes the three files from their rows, and runs the tool on them.
+fn run_on(satellites: Str, places: Str, windows: Str, options: Str) -> CommandResult {
+  write_file("orbits.csv", "name,altitude_km,inclination_deg,node_deg,phase_deg\n{satellites}")
+  write_file("terminals.csv", "name,latitude_deg,longitude_deg\n{places}")
+  write_file("demand.csv", "terminal,from,until\n{windows}")
+  run_command("orbits.csv terminals.csv --min-elevation 25 {options}")
+}
+
+test "an office and a home share a slot, and an hour with nobody active has no availability"
+    with scenarios {
+  stdout = """
+    Beam capacity held in 03:00:00
+    satellites                 1
+    slots per satellite        1
+    terminals                  2
+    handovers                  0
+    terminals dropped          0
+      with no free slot        0
+      with none in view        0
+    availability         100.00%
+
+    Hours
+    hour      peak active  dropped  no free slot  availability
+    00:00:00            1        0             0       100.00%
+    01:00:00            1        0             0       100.00%
+    02:00:00            0        0             0             -
+
+    Worst minutes
+    none
+
+    Handovers per satellite
+    satellite  in  out  peak slots
+    high        0    0           1
+
+    Dropped terminals
+    none
+
+    """
+
+  with_tool(() => {
+    result = run_on(
+      high,
+      "home,10,0\noffice,10,1\n",
+      "office,00:00,01:00\nhome,1:00,02:00\n",
+      "--slots 1 --duration 3h --step 10m --demand demand.csv",
+    )
+    expect result == CommandResult { stdout }
+  })
+}
+
+test "a replay follows windows that overlap, touch and run past midnight, for two days"
+    with scenarios {
+  stdout = """
+    00:00:00  connected to high at 78.2°
+    04:00:00  idle, released high
+    18:00:00  connected to high at 78.2°
+    19:00:00  idle, released high
+    22:00:00  connected to high at 78.2°
+    28:00:00  idle, released high
+    42:00:00  connected to high at 78.2°
+    43:00:00  idle, released high
+    46:00:00  connected to high at 78.2°
+    48:00:00  end of the run
+
+    """
+
+  with_tool(() => {
+    result = run_on(
+      high,
+      "ship,10,0\n",
+      "ship,22:00,02:00\nship,01:00,03:00\nship,03:00,03:30:01\nship,12:10,12:20\nship,18:00,19:00\n",
+      "--slots 1 --duration 48h --step 30m --demand demand.csv --replay ship",
+    )
+    expect result == CommandResult { stdout }
+  })
+}
+
+test "a terminal that becomes active queues behind those that are waiting" with scenarios {
+  stdout = """
+    Beam capacity ran out in 01:35:00
+    satellites                1
+    slots per satellite       1
+    terminals                 4
+    handovers                 0
+    terminals dropped         3
+      with no free slot       3
+      with none in view       0
+    availability         48.71%
+
+    Hours
+    hour      peak active  dropped  no free slot  availability
+    00:00:00            3        3             3        46.15%
+    01:00:00            3        2             2        53.84%
+
+    Worst minutes
+    minute    dropped  no free slot
+    00:20:00        2             2
+    00:50:00        2             2
+    01:00:00        2             2
+
+    Handovers per satellite
+    satellite  in  out  peak slots
+    high        0    0           1
+
+    Dropped terminals
+    terminal  drops  no free slot  none in view
+    twice         2      00:50:00             -
+    late          1      00:30:00             -
+    patient       1      00:20:00             -
+
+    """
+
+  with_tool(() => {
+    result = run_on(
+      high,
+      "late,10,0\nfirst,10,1\ntwice,10,2\npatient,10,3\n",
+      "late,00:40,24:00\nfirst,00:00,00:40\ntwice,00:10,00:30\ntwice,00:50,01:20\npatient,00:20,01:10\n",
+      "--slots 1 --duration 95m --step 10m --demand demand.csv --worst 3",
+    )
+    expect result == CommandResult { stdout }
+  })
+}
+
+test "a terminal that's refused on its return is dropped again, and not still dropped"
+    with scenarios {
+  stdout = """
+    00:00:00  idle
+    00:10:00  dropped: no free slot
+    00:30:00  idle
+    00:50:00  dropped: no free slot
+    01:20:00  idle
+    01:35:00  end of the run
+
+    """
+
+  with_tool(() => {
+    result = run_on(
+      high,
+      "late,10,0\nfirst,10,1\ntwice,10,2\npatient,10,3\n",
+      "late,00:40,24:00\nfirst,00:00,00:40\ntwice,00:10,00:30\ntwice,00:50,01:20\npatient,00:20,01:10\n",
+      "--slots 1 --duration 95m --step 10m --demand demand.csv --replay twice",
+    )
+    expect result == CommandResult { stdout }
+  })
+}
+
+test "the slot of a terminal that goes idle is free for a handover, before one that becomes active"
+    with scenarios {
+  stdout = """
+    Beam capacity ran out in 00:03:00
+    satellites                2
+    slots per satellite       1
+    terminals                 3
+    handovers                 1
+    terminals dropped         1
+      with no free slot       1
+      with none in view       0
+    availability         83.33%
+
+    Hours
+    hour      peak active  dropped  no free slot  availability
+    00:00:00            2        1             1        83.33%
+
+    Worst minutes
+    minute    dropped  no free slot
+    00:02:00        1             1
+
+    Handovers per satellite
+    satellite  in  out  peak slots
+    lead        0    1           1
+    trail       1    0           1
+
+    Dropped terminals
+    terminal  drops  no free slot  none in view
+    waker         1      00:01:00             -
+
+    """
+
+  with_tool(() => {
+    result = run_on(
+      "lead,550,0,0,2\ntrail,550,0,0,-5\n",
+      "waker,0,0\nsleeper,0,0\nmover,0,0\n",
+      "sleeper,00:00,00:02\nwaker,00:02,01:00\n",
+      "--slots 1 --duration 3m --step 1m --demand demand.csv",
+    )
+    expect result == CommandResult { stdout }
+  })
+}
+
+test "without --demand, every terminal is active in every hour" with scenarios {
+  stdout = """
+    Beam capacity held in 02:00:00
+    satellites                1
+    slots per satellite       2
+    terminals                 3
+    handovers                 0
+    terminals dropped         1
+      with no free slot       0
+      with none in view       1
+    availability         66.66%
+
+    Hours
+    hour      peak active  dropped  no free slot  availability
+    00:00:00            3        1             0        66.66%
+    01:00:00            3        1             0        66.66%
+
+    Worst minutes
+    minute    dropped  no free slot
+    00:00:00        1             0
+
+    Handovers per satellite
+    satellite  in  out  peak slots
+    high        0    0           2
+
+    Dropped terminals
+    terminal  drops  no free slot  none in view
+    far           1             -      02:00:00
+
+    """
+
+  with_tool(() => {
+    result = run_on(
+      high,
+      "near,10,0\nalso,10,1\nfar,10,180\n",
+      "",
+      "--slots 2 --duration 2h --step 20m --worst 1",
+    )
+    expect result == CommandResult { stdout }
+  })
+}
+
+test "a wrong demand file is refused, with its name, the line and the value" with scenarios {
+  (windows, message) = each(
+    ("home,18:00,23:00\nhoem,06:00,07:00\n", `terminal: "hoem" isn't a terminal's name, on line 3`),
+    ("home,18:00,18:00:00\n", `until: "18:00:00" is the same time as from, "18:00", on line 2`),
+    ("home,6:00,7pm\n", `until: "7pm" isn't HH:MM or HH:MM:SS, from 00:00 to 24:00, on line 2`),
+    ("", "expected a header and at least one row"),
+  )
+
+  with_tool(() => {
+    result =
+      run_on(high, "home,10,0\n", windows, "--slots 1 --duration 1h --step 10m --demand demand.csv")
+    expect result == CommandResult { exit_code: 2, stderr: "handover: demand.csv: {message}\n" }
+  })
+}
+
+test "if nobody is ever active, capacity holds and there's no availability" with scenarios {
+  with_tool(() => {
+    report =
+      run_on(high, "home,10,0\n", "home,18:00,23:00\n", "--slots 0 --demand demand.csv").stdout
+    expect report.starts_with("Beam capacity held") and report.contains("availability         -\n")
+  })
+}
+
+test "windows that cover the whole day give the same output as no --demand" with scenarios {
+  windows = "pole,0:00,24:00\nann,0:02,0:05\nann,0:05,0:02\nbob,0:01,24:00\nbob,23:00,0:03\n"
+  command =
+    "{pass} --slots 1 --duration 25h {each("", "--replay ann", "--replay bob", "--replay pole")}"
+  with_tool(() => {
+    write_file("demand.csv", "terminal,from,until\n{windows}")
+    result = run_command("{command} --demand demand.csv")
+    expect result.exit_code == 0 and result == run_command(command)
+  })
+}
