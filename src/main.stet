@@ -38,6 +38,7 @@ Options is cli.Cli {
   orbits as "ORBITS",
   terminals as "TERMINALS",
   min_elevation as "--min-elevation DEGREES",
+  demand as "--demand FILE",
   replay as "--replay TERMINAL"
 }
 

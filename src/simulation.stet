@@ -93,7 +93,10 @@ fn run_step(scenario: Scenario, time: Duration, dropped_at: [Duration]) -> Step 
 
   orbits = scenario.satellites.map(satellite => satellite.orbit)
   sky = Sky(orbits, time, scenario.min_elevation_deg)
-  statuses = scenario.terminals.map(each => demand.status(each.windows, time, scenario.step))
+  statuses = parallel.filled_by(scenario.terminals.size, terminal => {
+    demand.status(scenario.terminals[terminal].windows, time, scenario.step)
+  })
+
   links = Beams.snapshot().links
   var events = release_idle(statuses, links)
   decisions = parallel.filled_by(scenario.terminals.size, terminal => {
