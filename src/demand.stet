@@ -13,8 +13,21 @@ fn Window.covers(self, time_of_day: Duration) -> Bool {
   }
 }
 
+// Whether the window last opened less than its length ago.
+spec fn Window.is_open(self, time: Duration) -> Bool {
+  day = 24h.micros()
+  length = @until.micros() - @from.micros() + if @from < @until { 0 } else { day }
+  (time.micros() - @from.micros()).floor_mod(day) < length
+}
+
 // Whether a terminal with these windows wants a slot at this time in the run.
-pub fn is_active(windows: [Window], time: Duration) -> Bool {
+pub spec fn wants_slot(windows: [Window], time: Duration) -> Bool {
+  windows.size == 0 or any window in windows { window.is_open(time) }
+}
+
+fn is_active(windows: [Window], time: Duration) -> Bool {
+  claim if time >= 0s { result == wants_slot(windows, time) }
+
   if windows.is_empty() { return true }
   time_of_day = time - time.round_down(24h)
   windows.any(window => window.covers(time_of_day))
@@ -30,6 +43,13 @@ pub table Status | is_active: Bool {
 
 // Returns a terminal's status at `time`, in a run whose steps are `step` apart.
 pub fn status(windows: [Window], time: Duration, step: Duration) -> Status {
+  claim if time >= 0s { result.is_active == wants_slot(windows, time) }
+  claim if time == 0s { result is :newly_active | :newly_idle }
+  claim if time >= step > 0s {
+    (result is :newly_active | :newly_idle)
+      == (result.is_active != wants_slot(windows, time - step))
+  }
+
   is_active_now = is_active(windows, time)
   if time == 0s or is_active(windows, time - step) != is_active_now {
     if is_active_now { :newly_active } else { :newly_idle }

@@ -16,6 +16,7 @@ pub fn settle_in_parallel(take requests: List<Request>) -> List<Event> {
 
   claim every event in result { handover.is_borne_out(event) }
   claim every Beams.release(terminal) returned _ { handover.has_loss(result, terminal) }
+  claim every event in result { handover.answers_one_of(requests, event) }
   claim every request in requests { handover.has_ending(result, request.terminal) }
 
   cores.map(independent_groups(requests), group => handover.settle(group)).flatten()

@@ -32,6 +32,12 @@ pub spec fn was_asked(requests: [Request], terminal: Int, satellites: [Size]) ->
   }
 }
 
+// Whether the event says how one of these requests fared.
+pub spec fn answers_one_of(requests: [Request], event: Event) -> Bool {
+  event.outcome is not :went_idle(_)
+    and any request in requests { request.terminal == event.terminal }
+}
+
 // Whether the table of slots gave the answer that this event reports.
 pub spec fn is_borne_out(event: Event) -> Bool {
   any Beams.move(terminal, satellites) returned found {
@@ -95,6 +101,7 @@ pub fn settle(requests: [Request]) -> List<Event> {
   claim before Beams.move(terminal, satellites) { was_asked(requests, terminal, satellites) }
   claim every event in result { is_borne_out(event) }
   claim every Beams.release(terminal) returned _ { has_loss(result, terminal) }
+  claim every event in result { answers_one_of(requests, event) }
   claim every request in requests { has_ending(result, request.terminal) }
 
   var events = hand_over(requests.filter(request => request.leaving is not none))
@@ -121,6 +128,7 @@ fn hand_over(take leavers: List<Request>) -> List<Event> {
   claim before Beams.move(terminal, satellites) { was_asked(leavers, terminal, satellites) }
   claim every event in result { is_borne_out(event) }
   claim every Beams.release(terminal) returned _ { has_loss(result, terminal) }
+  claim every event in result { answers_one_of(old leavers, event) }
 
   var events = List<Event>(), giving_up = Set<Size>()
   while not leavers.is_empty() {

@@ -13,6 +13,16 @@ fn Usage.add(edit self, length: Duration, active: Size, connected: Size) {
 
 // Returns the connected share of the active time, in hundredths of a percent.
 pub fn Usage.availability(self) -> Int? {
+  claim (result is none) == (@active_seconds == 0)
+  claim if result is some(share) and 0 <= @connected_seconds <= @active_seconds {
+    share * @active_seconds <= 10_000 * @connected_seconds < (share + 1) * @active_seconds
+  }
+
+  // No lost time can hide behind 100.00%.
+  claim if result == 10_000 and 0 <= @connected_seconds <= @active_seconds {
+    @connected_seconds == @active_seconds
+  }
+
   if @active_seconds == 0 { return none }
   Int(@connected_seconds * 10_000 / @active_seconds)
 }
@@ -30,6 +40,10 @@ pub type Hours {
   pub readonly whole_run: Usage = Usage {},
   in_last_hour: DroppedTerminals = DroppedTerminals(),
 }
+  claim if @list.last() is some(hour) {
+    hour.dropped == @in_last_hour.for_any_cause.size
+      and hour.no_free_slot == @in_last_hour.with_no_free_slot.size
+  }
 
 pub fn Hours.new() -> Hours { Hours {} }
 
@@ -42,6 +56,23 @@ pub fn Hours.add_step(
   active: Size,
   connected: Size,
 ) {
+  // Every drop is counted in this step's hour, and no other hour changes.
+  claim @list.last()?.start == time.round_down(1h)
+  claim every event in events {
+    if event.outcome is :lost(_, cause) | :refused(cause) {
+      @in_last_hour.has(event.terminal, cause)
+    }
+  }
+
+  claim every index, hour in old @list {
+    index < @list.size
+      and if hour.start == time.round_down(1h) {
+        @list[index].dropped >= hour.dropped and @list[index].no_free_slot >= hour.no_free_slot
+      } else {
+        @list[index] == hour
+      }
+  }
+
   start = time.round_down(1h)
   if @list.last()?.start != start {
     @list.push(Hour { start })

@@ -62,7 +62,27 @@ fn run_steps(scenario: Scenario, observe: fn(Step)) {
 // Lets every terminal that needs a slot at this time try for one. `dropped_at` says when each last
 // lost its slot or became active.
 fn run_step(scenario: Scenario, time: Duration, dropped_at: [Duration]) -> Step {
+  require time >= 0s
   claim result.time == time
+  claim result.statuses.size == scenario.terminals.size
+  claim every terminal, status in result.statuses { status == scenario.status(terminal, time) }
+
+  // An idle terminal never tries for a slot, and is never reported as connected or dropped.
+  claim before Beams.move(terminal, _) { scenario.is_active(terminal, time) }
+  claim every event in result.events {
+    (event.outcome is :went_idle(_)) == not scenario.is_active(event.terminal, time)
+  }
+
+  // One that goes idle releases its slot, before anybody tries for one.
+  claim every terminal in 0..scenario.terminals.size {
+    if scenario.goes_idle(terminal, time) { Beams.release(terminal) returned _ }
+  }
+
+  claim before Beams.move(_, _) {
+    every terminal in 0..scenario.terminals.size {
+      if scenario.goes_idle(terminal, time) { Beams.release(terminal) returned _ }
+    }
+  }
 
   // A terminal only tries for a slot on a satellite that's above the minimum elevation.
   claim before Beams.move(terminal, satellites) {
@@ -81,24 +101,40 @@ fn run_step(scenario: Scenario, time: Duration, dropped_at: [Duration]) -> Step 
   }
 
   // Each slot or drop that's reported is what the table answered.
-  claim every event in result.events { handover.is_borne_out(event) }
+  claim every event in result.events {
+    event.outcome is :went_idle(_) or handover.is_borne_out(event)
+  }
 
-  // No terminal is left out. It can stay where it is, or gets a slot, or is reported as dropped.
-  claim every Beams.release(terminal) returned _ { handover.has_loss(result.events, terminal) }
+  // Every slot that's given up is reported, and as a drop unless its terminal is idle.
+  claim every Beams.release(terminal) returned _ {
+    handover.has_loss(result.events, terminal) or has_gone_idle(result.events, terminal)
+  }
+
+  // No active terminal is left out. It can stay where it is, or gets a slot, or is reported as
+  // dropped.
   claim any Beams.snapshot() returned table {
     every terminal in 0..scenario.terminals.size {
-      scenario.can_stay(table, terminal, time) or handover.has_ending(result.events, terminal)
+      if scenario.is_active(terminal, time) {
+        scenario.can_stay(table, terminal, time) or handover.has_ending(result.events, terminal)
+      }
     }
   }
 
   orbits = scenario.satellites.map(satellite => satellite.orbit)
   sky = Sky(orbits, time, scenario.min_elevation_deg)
-  statuses = parallel.filled_by(scenario.terminals.size, terminal => {
-    demand.status(scenario.terminals[terminal].windows, time, scenario.step)
-  })
-
+  statuses =
+    parallel.filled_by(scenario.terminals.size, terminal => scenario.status(terminal, time))
   links = Beams.snapshot().links
-  var events = release_idle(statuses, links)
+  prove every terminal, status in statuses {
+    status.is_active == scenario.is_active(terminal, time)
+  }
+
+  prove every terminal, status in statuses {
+    if scenario.goes_idle(terminal, time) { status is :newly_idle }
+  }
+
+  idle_events = release_idle(statuses, links)
+  prove every event in idle_events { not scenario.is_active(event.terminal, time) }
   decisions = parallel.filled_by(scenario.terminals.size, terminal => {
     if not statuses[terminal].is_active { return none }
     is_waiting = statuses[terminal] is :still_active and links[terminal] is none
@@ -106,13 +142,33 @@ fn run_step(scenario: Scenario, time: Duration, dropped_at: [Duration]) -> Step 
     decide(sky, terminal, scenario.terminals[terminal].site, links[terminal], needed_since)
   })
 
-  events += groups.settle_in_parallel(decisions.filter_map(decision => decision))
+  requests = decisions.filter_map(decision => decision)
+  prove every request in requests { scenario.is_active(request.terminal, time) }
+  settled = groups.settle_in_parallel(requests)
+  prove every event in settled { event.outcome is not :went_idle(_) }
+  prove every event in settled { scenario.is_active(event.terminal, time) }
+  events = idle_events + settled
   length = min(scenario.step, scenario.duration - time)
   Step { time, length, sky, statuses, events, occupied: Beams.snapshot().occupied }
 }
 
 // Frees the slots of the terminals that have just gone idle.
 fn release_idle(statuses: [Status], links: [Size?]) -> List<Event> {
+  claim before Beams.release(terminal) {
+    terminal < statuses.size and statuses[terminal] is :newly_idle
+  }
+
+  claim every Beams.release(terminal) returned _ { has_gone_idle(result, terminal) }
+  claim every terminal, status in statuses {
+    if status is :newly_idle { Beams.release(terminal) returned _ }
+  }
+
+  claim every event in result {
+    event.terminal < statuses.size
+      and statuses[event.terminal] is :newly_idle
+      and event.outcome is :went_idle(_)
+  }
+
   var events = List<Event>()
   for terminal, status in statuses {
     if status is not :newly_idle { continue }
@@ -121,6 +177,24 @@ fn release_idle(statuses: [Status], links: [Size?]) -> List<Event> {
   }
 
   events
+}
+
+spec fn has_gone_idle(events: [Event], terminal: Int) -> Bool {
+  any event in events {
+    event.terminal == terminal and event.outcome is :went_idle(_)
+  }
+}
+
+fn Scenario.status(self, terminal: Size, time: Duration) -> Status {
+  demand.status(@terminals[terminal].windows, time, @step)
+}
+
+spec fn Scenario.is_active(self, terminal: Int, time: Duration) -> Bool {
+  0 <= terminal < @terminals.size and demand.wants_slot(@terminals[terminal].windows, time)
+}
+
+spec fn Scenario.goes_idle(self, terminal: Int, time: Duration) -> Bool {
+  time >= @step and @is_active(terminal, time - @step) and not @is_active(terminal, time)
 }
 
 spec fn Scenario.is_above_minimum(self, terminal: Int, satellite: Int, time: Duration) -> Bool {
