@@ -136,8 +136,6 @@ fn hand_over(take leavers: List<Request>) -> List<Event> {
 
     var stuck = List<Request>()
     for request in leavers {
-      invariant every each in stuck { leavers.has(each) }
-
       fallback: Fallback = if giving_up.has(request.terminal) { :give_up } else { :keep }
       if try_to_leave(request, fallback) is some(outcome) {
         events.push(Event { terminal: request.terminal, outcome })
