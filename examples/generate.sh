@@ -1,8 +1,9 @@
 #!/bin/sh
 # generate.sh PLANES SATELLITES_PER_PLANE TERMINALS
 #
-# Writes orbits.csv and terminals.csv in the current folder: an evenly spaced constellation at
-# 550 km and 53°, and terminals in discs around eight cities.
+# Writes orbits.csv, terminals.csv and demand.csv in the current folder: an evenly spaced
+# constellation at 550 km and 53°, terminals in discs around eight cities, and a day of demand that
+# peaks in the evening.
 set -eu
 
 awk -v planes="$1" -v per_plane="$2" 'BEGIN {
@@ -29,3 +30,22 @@ awk -v terminals="$3" 'BEGIN {
       latitude[city] + radius * sin(angle), longitude[city] + radius * cos(angle)
   }
 }' > terminals.csv
+
+# A quarter of each city's terminals are offices, and the rest are homes.
+awk -F, '
+function window(from, until) {
+  printf "%s,%d:%02d,%d:%02d\n", $1, from / 60, from % 60, until / 60 % 24, until % 60
+}
+
+NR == 1 { print "terminal,from,until"; next }
+
+{
+  split($1, name, "-")
+  number = name[2]
+  if (number % 4 == 0) {
+    window(8 * 60 + number % 61, 16 * 60 + number % 119)
+  } else {
+    if (number % 4 == 1) window(6 * 60 + number % 59, 8 * 60 + number % 31)
+    window(17 * 60 + number * 7 % 181, 22 * 60 + number * 11 % 179)
+  }
+}' terminals.csv > demand.csv

@@ -1,15 +1,44 @@
 #!/bin/sh
-# Runs README.md's example, and checks that it prints each line that README.md shows.
+# Runs README.md's examples, and checks that they print each line that README.md shows.
 set -eu
 
 project=$(dirname "$0")/..
 "$project/examples/generate.sh" 72 22 5000
-"$PROGRAM" orbits.csv terminals.csv --slots 64 --min-elevation 25 > report
-"$PROGRAM" orbits.csv terminals.csv --slots 64 --min-elevation 25 --replay lagos-19 > history
 
-sed -n '/^    Beam capacity/,/^    availability/s/^    //p' "$project/README.md" > shown
+example() {
+  "$PROGRAM" orbits.csv terminals.csv --min-elevation 25 "$@"
+}
+
+# Prints the indented lines of one of README.md's sections, without the indent.
+section() {
+  sed -n "/^## $1\$/,/^## /s/^    //p" "$project/README.md"
+}
+
+# Checks that a file has the lines in the file shown, in that order.
+expect_shown_in() {
+  [ -s shown ] || { echo "README.md shows nothing of the $1"; exit 1; }
+  grep -Fx -f shown "$1" | diff shown -
+}
+
+example --slots 64 > report
+section 'Running it' | sed -n '/^Beam capacity/,/^availability/p' > shown
 head -n 9 report | diff shown -
 
-sed -n 's/^    \([0-9][0-9]:\)/\1/p' "$project/README.md" > shown
-[ -s shown ] || { echo "README.md shows no replay"; exit 1; }
-grep -Fx -f shown history | diff shown -
+example --slots 64 --replay lagos-19 > history
+section 'Running it' | grep '^[0-9][0-9]:' > shown
+expect_shown_in history
+
+example --slots 50 --duration 24h --demand demand.csv > day
+section 'A day with busy hours' | sed '1d; /^…$/d' > shown
+expect_shown_in day
+
+expect_to_hold_from() {
+  example --step "$2" --slots "$(($1 - 1))" > too_few
+  example --step "$2" --slots "$1" > enough
+  grep -q '^Beam capacity ran out' too_few && grep -q '^Beam capacity held' enough &&
+    grep -qF "at \`--step $2\`" "$project/README.md" && grep -qF "with $1 " "$project/README.md" ||
+    { echo "README.md should say where capacity begins to hold at --step $2"; exit 1; }
+}
+
+expect_to_hold_from 98 10s
+expect_to_hold_from 65 2m

@@ -36,3 +36,15 @@ rows 'Dropped terminals' > dropped
 read -r terminal drops _ < dropped
 storm --replay "$terminal" > history
 expect_equal "drops of $terminal" "$(awk '$2 ~ /^dropped/' history | awk 'END { print NR }')" "$drops"
+
+# Windows that cover the whole day change nothing.
+awk -F, 'NR == 1 { print "terminal,from,until"; next }
+  { print $1 ",0:10,0:05"; print $1 ",0:05,0:10" }' terminals.csv > whole_day.csv
+storm --demand whole_day.csv | cmp report -
+
+# Thousands of terminals come and go, and the run is still the same on one core.
+awk -F, 'NR == 1 { print "terminal,from,until"; next }
+  { printf "%s,0:%02d,0:%02d:30\n", $1, NR % 29, NR % 23 }' terminals.csv > busy.csv
+(export STET_CORES=4; storm --demand busy.csv) > report
+(export STET_CORES=1; storm --demand busy.csv) | cmp report -
+grep -q '^Beam capacity ran out' report
