@@ -17,6 +17,7 @@ import ./slots
 claim never uses Beams.move except [simulation.run_step]
 claim never uses slots.SlotTable.move except [Beams.move]
 claim never uses Beams.release except [handover.claim_slot, simulation.release_idle]
+claim never uses simulation.release_idle except [simulation.run_step]
 claim never uses slots.SlotTable.release except [Beams.move, Beams.release]
 
 // Simulates terminals handing over between satellites, and reports whether the beam slots suffice.
