@@ -1,7 +1,7 @@
 # Notes
 
 ## Open questions about the spec
-- **Where does "70 slots at 2m" come from?** The ticket on busy hours asks README.md to say that its example first holds with 98 slots at `--step 10s`, but 70 at 2m. The 98 is right, but at 2m it first holds with 65, as it did before that ticket. README.md gives the measured figure.
+None.
 
 ## Rules that must always hold
 1. No satellite ever has more terminals than it has slots.
@@ -12,6 +12,8 @@
 6. The same input gives the same run on any number of cores, so a replay shows what happened in the run that was reported.
 7. At every step a terminal is idle, connected or dropped. An idle one holds no slot, keeps none from others, and is never counted as dropped.
 8. Windows that cover the whole day give the same output as no `--demand`.
+9. With `--min-stay`, a terminal that takes its turn while a lasting satellite has a free slot gets a slot on a lasting satellite.
+10. Without `--min-stay`, nothing about how long a satellite will stay in view changes a report or a replay, beyond whether it's rising.
 
 ## Other rules
 - A run starts with no terminal connected. Steps are at 0, one step, two steps and so on, before the duration ends. Both are whole seconds, and no step is refused for being long.
@@ -20,6 +22,8 @@
 - Terminals that go idle release their slots first in the step, even if their satellite has just set. That's neither a handover nor a drop.
 - Nothing is seen between steps. A terminal keeps its satellite until the first step at which that's no longer above the minimum elevation, and exactly at the minimum isn't above it.
 - A terminal prefers a rising satellite to a setting one, then the higher one, then the earlier in the file. It takes the best one that has a free slot. A satellite is rising if it will be higher a second later.
+- With `--min-stay`, lasting satellites come before short-lived ones, and each kind is in the order above. A satellite in view is lasting if it's also above the minimum elevation exactly that long after the step, even if it sets and rises again in between.
+- A terminal takes a short-lived satellite if no lasting one has a free slot at its turn, since rule 5 doesn't let it be dropped. It doesn't wait for a lasting one's slot to come free later in the step, and it keeps the short-lived one until that sets.
 - Nobody is moved off a visible satellite to make room or to spread the load. So "ran out" means that a terminal found no free slot under these rules, though a central planner might have fitted it in.
 - Handovers come before new connections, and go in the file's order, round after round. A terminal that can't move holds on to its slot while it's waiting for another, which means one that has yet to leave a satellite that it sees. When a round moves nobody, those that wait for nobody give up, and the rounds go on. One that sees no satellite gives up at its first turn.
 - Dropped terminals try again at every step, the longest dropped first, and then in the file's order. One that becomes active queues with them, as if it had been dropped at this step. Going idle ends an outage, and loses its place in the queue.
