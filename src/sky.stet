@@ -80,10 +80,12 @@ pub spec fn Orbit.is_in_view(self, minimum_deg: F64, site: Site, time: Duration)
 pub type Sky {
   positions: List<Vector>,
   a_second_later: List<Vector>,
+  after_min_stay: List<Vector>?,  // Only if terminals look ahead.
   min_elevation_deg: F64,
   min_heights_km: List<F64>,
 }
   claim @a_second_later.size == @positions.size and @min_heights_km.size == @positions.size
+  claim if @after_min_stay is some(later) { later.size == @positions.size }
 
 // Whether the sky has these satellites where they are at this time, and has this minimum.
 pub spec fn Sky.shows(self, orbits: [Orbit], time: Duration, min_elevation_deg: F64) -> Bool {
@@ -95,12 +97,18 @@ pub spec fn Sky.shows(self, orbits: [Orbit], time: Duration, min_elevation_deg: 
     }
 }
 
-pub fn Sky.new(orbits: [Orbit], time: Duration, min_elevation_deg: MinElevation) -> Sky {
+pub fn Sky.new(
+  orbits: [Orbit],
+  time: Duration,
+  min_elevation_deg: MinElevation,
+  min_stay: Duration? = none,
+) -> Sky {
   claim result.shows(orbits, time, min_elevation_deg)
 
   Sky {
     positions: orbits.map(orbit => orbit.position(time)),
     a_second_later: orbits.map(orbit => orbit.position(time + 1s)),
+    after_min_stay: min_stay.map(stay => orbits.map(orbit => orbit.position(time + stay))),
     min_elevation_deg,
     min_heights_km: orbits.map(orbit => orbit.min_height_km(min_elevation_deg)),
   }
@@ -119,8 +127,16 @@ pub fn Sky.is_visible(self, site: Site, satellite: Size) -> Bool {
     and @elevation_deg(site, satellite) > @min_elevation_deg
 }
 
-// Returns the visible satellites, best first. One that's rising comes before one that's setting,
-// since it should stay up for longer, and after that the higher one is better.
+// Whether the satellite will be above the minimum elevation from the site when the minimum stay is
+// over. If there's no minimum stay, any satellite will do.
+fn Sky.is_lasting(self, site: Site, satellite: Size) -> Bool {
+  later = @after_min_stay else return true
+  site.elevation_deg(later[satellite]) > @min_elevation_deg
+}
+
+// Returns the visible satellites, best first. Lasting ones come before short-lived ones. Then one
+// that's rising comes before one that's setting, since it should stay up for longer, and after that
+// the higher one is better.
 pub fn Sky.visible_from(self, site: Site) -> List<Size> {
   claim every satellite in result { satellite < @positions.size and @is_visible(site, satellite) }
   claim every satellite in 0..@positions.size {
@@ -136,11 +152,12 @@ pub fn Sky.visible_from(self, site: Site) -> List<Size> {
     if not @is_visible(site, satellite) { continue }
     elevation_deg = @elevation_deg(site, satellite)
     is_rising = site.elevation_deg(@a_second_later[satellite]) > elevation_deg
-    sightings.push(Sighting { satellite, elevation_deg, is_rising })
+    is_lasting = @is_lasting(site, satellite)
+    sightings.push(Sighting { satellite, elevation_deg, is_rising, is_lasting })
   }
 
-  sightings.sort_by(seen => (not seen.is_rising, -seen.elevation_deg))
+  sightings.sort_by(seen => (not seen.is_lasting, not seen.is_rising, -seen.elevation_deg))
   sightings.map(seen => seen.satellite)
 }
 
-type Sighting { satellite: Size, elevation_deg: F64, is_rising: Bool }
+type Sighting { satellite: Size, elevation_deg: F64, is_rising: Bool, is_lasting: Bool }

@@ -72,6 +72,37 @@ test "a satellite is rising until the last second before its highest point" {
   expect Sky(orbits, 0s, 10).visible_from(Site(0, 0)) == [2, 1, 0]
 }
 
+test "lasting satellites come first, and each kind is in the usual order" {
+  // They move 3.52° a minute, and set 14.97° to the east. So only those at -8° and -3° last
+  // for five minutes. All of them last for a second, and none for an hour.
+  orbits = [12.0, -8, 1, 9, -1, 6, -3, -8].map(longitude => over_equator(longitude))
+  (min_stay, order) = each(
+    (1s, [4, 6, 1, 7, 2, 5, 3, 0]),
+    (5m, [6, 1, 7, 4, 2, 5, 3, 0]),
+    (1h, [4, 6, 1, 7, 2, 5, 3, 0]),
+  )
+
+  expect Sky(orbits, 0s, 10, min_stay).visible_from(Site(0, 0)) == order
+}
+
+test "a lasting satellite that's setting comes before a short-lived one that's rising" {
+  orbits = [over_equator(-2), Orbit { ..over_equator(10), altitude_km: 8000 }]
+  expect Sky(orbits, 0s, 25).visible_from(Site(0, 0)) == [0, 1]
+  expect Sky(orbits, 0s, 25, min_stay: 3m).visible_from(Site(0, 0)) == [1, 0]
+}
+
+test "a satellite that will be exactly at the minimum isn't lasting" {
+  orbits = [over_equator(-1)]
+  site = Site(0, 0)
+  later = Sky(orbits, 3m, 0).elevation_deg(site, 0)
+  expect not Sky(orbits, 1m, later, min_stay: 2m).is_lasting(site, 0)
+  expect Sky(orbits, 1m, later - 1e-9, min_stay: 2m).is_lasting(site, 0)
+}
+
+test "a satellite that will rise during the minimum stay isn't in view yet" {
+  expect Sky([over_equator(-15)], 0s, 25, min_stay: 4m).visible_from(Site(0, 0)).is_empty()
+}
+
 test "the cheap test never hides a satellite that's just above the minimum" (
   altitude_km: Altitude,
   phase_deg: Angle,
