@@ -122,5 +122,17 @@ pub fn busy_world(seed: u64) -> World {
   world
 }
 
-// Returns the seed's world without windows, and then the one with them.
-pub fn both_worlds(seed: u64) -> List<World> { [varied_world(seed), busy_world(seed)] }
+// A varied or a busy world in which terminals look ahead. A pass takes up to about 20 minutes, so
+// most of these stays are shorter than that.
+pub fn look_ahead_world(seed: u64) -> World {
+  var rng = random.new(seed ^ 1)
+  var world = if rng.below(2) == 0 { varied_world(seed) } else { busy_world(seed) }
+  longest = if rng.below(4) == 0 { 1h } else { 15m }
+  world.scenario.min_stay = 1s * (1 + rng.below(longest.seconds()))
+  world
+}
+
+// Returns the seed's plain world, the one with windows, and the one with a minimum stay.
+pub fn all_worlds(seed: u64) -> List<World> {
+  [varied_world(seed), busy_world(seed), look_ahead_world(seed)]
+}

@@ -4,7 +4,7 @@
 // The two geometries differ by under a millionth of a degree, which is too little to decide a
 // choice in a random world.
 import ./handover { Cause }
-import ./helpers { World, busy_world, textbook_elevation, varied_world }
+import ./helpers { World, busy_world, look_ahead_world, textbook_elevation, varied_world }
 
 // Who held which slot at one step. Each list has an item for each terminal.
 pub data Frame {
@@ -97,7 +97,14 @@ fn in_view(world: World, time: Duration, terminal: Size) -> List<Size> {
 
   rising.sort_by(satellite => -elevation(world, time, terminal, satellite))
   setting.sort_by(satellite => -elevation(world, time, terminal, satellite))
-  rising + setting
+  usual = rising + setting
+  usual.filter(satellite => not is_short_lived(world, time, terminal, satellite))
+    + usual.filter(satellite => is_short_lived(world, time, terminal, satellite))
+}
+
+fn is_short_lived(world: World, time: Duration, terminal: Size, satellite: Size) -> Bool {
+  world.scenario.min_stay is some(stay)
+    and elevation(world, time + stay, terminal, satellite) <= world.scenario.min_elevation_deg
 }
 
 // Returns whether the terminal found a free slot.
@@ -209,4 +216,29 @@ test "in their busy worlds, terminals go idle and come back in every way" {
 
   expect released.size == 2 and had_set.size == 2 and came_back.size == 3
   expect frames.any(frame => frame.time > 24h)
+}
+
+test "in their look-ahead worlds, the stay changes runs, and short-lived satellites are a last resort" {
+  var changes_a_run = false, last_resorts = Set<Bool>()
+  for seed in eventful_seeds {
+    var world = look_ahead_world(seed)
+    frames = run(world)
+    for frame in frames {
+      for terminal, link in frame.after {
+        if link is some(taken)
+            and link != frame.before[terminal]
+            and is_short_lived(world, frame.time, terminal, taken)
+            and not is_short_lived(world, frame.time, terminal, frame.in_view[terminal][0]) {
+          last_resorts.add(frame.is_handover(terminal))
+        }
+      }
+    }
+
+    world.scenario.min_stay = none
+    if run(world).map(frame => frame.after) != frames.map(frame => frame.after) {
+      changes_a_run = true
+    }
+  }
+
+  expect changes_a_run and last_resorts.size == 2
 }

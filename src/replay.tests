@@ -1,5 +1,5 @@
 // These tests work out a terminal's history from the slots that it held in the plain model.
-import ./helpers { World, both_worlds }
+import ./helpers { World, all_worlds }
 import ./model { Frame }
 
 // Returns what changed for the terminal in this step. `was_dropped_for` is how it ended the last.
@@ -50,13 +50,13 @@ fn check_history(world: World, frames: [Frame], terminal: Size) {
 }
 
 test "a replay tells every change in the slot that a terminal held" (seed: u64, pick: u8) {
-  for world in both_worlds(seed) {
+  for world in all_worlds(seed) {
     check_history(world, model.run(world), Int(pick) % world.places.size)
   }
 }
 
 test "every terminal's replay matches the model's in eventful runs" {
-  for world in both_worlds(each(model.eventful_seeds)) {
+  for world in all_worlds(each(model.eventful_seeds)) {
     frames = model.run(world)
     for terminal in 0..world.places.size { check_history(world, frames, terminal) }
   }

@@ -1,6 +1,6 @@
 // These tests work out the whole report from who held which slot in the plain model.
 // simulation.tests shows that those are the slots that are really held, in the same worlds.
-import ./helpers { World, both_worlds }
+import ./helpers { World, all_worlds }
 import ./model { Frame }
 
 fn was_dropped(frames: [Frame], terminal: Size) -> Bool {
@@ -144,10 +144,10 @@ fn check_report_against_model(world: World, worst: Int) {
 type Worst = Int where 1 <= it <= 25
 
 test "every figure in the report follows from the slots that were held" (seed: u64, worst: Worst) {
-  for world in both_worlds(seed) { check_report_against_model(world, worst) }
+  for world in all_worlds(seed) { check_report_against_model(world, worst) }
 }
 
 test "the report matches the model's in eventful runs" {
   worst = each(3, 1000)
-  for world in both_worlds(each(model.eventful_seeds)) { check_report_against_model(world, worst) }
+  for world in all_worlds(each(model.eventful_seeds)) { check_report_against_model(world, worst) }
 }

@@ -10,6 +10,10 @@ import ./slots { SlotTable }
 pub type Seconds = Duration
   where it >= 1s and it.round_down(1s) == it, "must be a whole number of seconds, and at least 1s"
 
+pub type MinStay = Duration
+  where 1s <= it <= 1h and it.round_down(1s) == it,
+    "must be a whole number of seconds, from 1s to 1h"
+
 pub data Satellite { name: Text, orbit: Orbit }
 pub data Terminal { name: Text, site: Site, windows: List<Window> = [] }
 
@@ -20,6 +24,7 @@ pub data Scenario {
   min_elevation_deg: MinElevation,
   duration: Seconds,
   step: Seconds,
+  min_stay: MinStay? = none,  // Terminals prefer a satellite that will be in view this much later.
 }
 
 // What happened at one time. A terminal that kept its slot, or stayed idle, has no event.
@@ -121,7 +126,7 @@ fn run_step(scenario: Scenario, time: Duration, dropped_at: [Duration]) -> Step 
   }
 
   orbits = scenario.satellites.map(satellite => satellite.orbit)
-  sky = Sky(orbits, time, scenario.min_elevation_deg)
+  sky = Sky(orbits, time, scenario.min_elevation_deg, scenario.min_stay)
   statuses =
     parallel.filled_by(scenario.terminals.size, terminal => scenario.status(terminal, time))
   links = Beams.snapshot().links

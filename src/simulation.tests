@@ -1,5 +1,7 @@
 import ./handover { Cause }
-import ./helpers { World, both_worlds, busy_world, random_world, slots_add_up, textbook_elevation }
+import ./helpers {
+  World, all_worlds, busy_world, look_ahead_world, random_world, slots_add_up, textbook_elevation,
+}
 import ./model
 
 // Follows a run by its events alone, and holds each one to the spec's rules. It does its own
@@ -12,10 +14,15 @@ fn Auditor.new(take world: World) -> Auditor {
   Auditor { links: List<Size?>.filled(world.places.size, none), world }
 }
 
-fn Auditor.degrees_above_minimum(self, terminal: Size, satellite: Size) -> F64 {
+fn Auditor.degrees_above_minimum(
+  self,
+  terminal: Size,
+  satellite: Size,
+  ahead: Duration = 0s,
+) -> F64 {
   (latitude, longitude) = @world.places[terminal]
   orbit = @world.scenario.satellites[satellite].orbit
-  textbook_elevation(orbit, @time.float_seconds(), latitude, longitude)
+  textbook_elevation(orbit, (@time + ahead).float_seconds(), latitude, longitude)
     - @world.scenario.min_elevation_deg
 }
 
@@ -24,7 +31,21 @@ fn Auditor.load(self, satellite: Size) -> Int { @links.count(link => link == sat
 fn Auditor.check_claim(edit self, terminal: Size, satellite: Size) {
   expect @degrees_above_minimum(terminal, satellite) > -rounding_deg
   expect @load(satellite) < @world.scenario.slots_per_satellite
+  if @world.scenario.min_stay is some(stay)
+      and @degrees_above_minimum(terminal, satellite, ahead: stay) < -rounding_deg {
+    @check_lasting_ones_are_full(terminal, stay)
+  }
+
   @links[terminal] = satellite
+}
+
+fn Auditor.check_lasting_ones_are_full(self, terminal: Size, stay: Duration) {
+  for satellite in 0..@world.scenario.satellites.size {
+    if @degrees_above_minimum(terminal, satellite) > rounding_deg
+        and @degrees_above_minimum(terminal, satellite, ahead: stay) > rounding_deg {
+      expect @load(satellite) == @world.scenario.slots_per_satellite
+    }
+  }
 }
 
 fn Auditor.check_release(edit self, terminal: Size, satellite: Size) {
@@ -112,6 +133,14 @@ test "eventful runs keep the rules while terminals come and go" {
   audit(busy_world(each(model.eventful_seeds)))
 }
 
+test "every step keeps the rules while terminals look ahead" (seed: u64) {
+  audit(look_ahead_world(seed))
+}
+
+test "eventful runs keep the rules while terminals look ahead" {
+  audit(look_ahead_world(each(model.eventful_seeds)))
+}
+
 test "a long and crowded run has every kind of event, and keeps the rules" {
   world = random_world(7, terminals: 100, slots: 8, duration: 3h)
   var auditor = Auditor(world), events = List<Event>()
@@ -138,11 +167,11 @@ fn check_slots_against_model(world: World) {
 }
 
 test "after every step, each terminal holds the slot that the plain model gives it" (seed: u64) {
-  for world in both_worlds(seed) { check_slots_against_model(world) }
+  for world in all_worlds(seed) { check_slots_against_model(world) }
 }
 
 test "the slots match the model's in eventful runs" {
-  for world in both_worlds(each(model.eventful_seeds)) { check_slots_against_model(world) }
+  for world in all_worlds(each(model.eventful_seeds)) { check_slots_against_model(world) }
 }
 
 test "slots always match connected terminals, and the run is the same, however the cores interleave" {
