@@ -9,7 +9,7 @@ import ./handover
 import ./input
 import ./replay
 import ./report
-import ./simulation { Scenario, Seconds, Terminal }
+import ./simulation { MinStay, Scenario, Seconds, Terminal }
 import ./sky { MinElevation }
 import ./slots
 
@@ -29,6 +29,7 @@ data Options {
   demand: cli.File?,            // CSV with terminal, from, until: each terminal's daily hours
   duration: Seconds = 1h,       // how much time to simulate
   step: Seconds = 10s,          // the time between steps
+  min_stay: MinStay?,           // prefer satellites that will be in view this much later (1s to 1h)
   worst: MinuteCount = 10,      // how many of the worst minutes to list
   replay: Text?,                // print this terminal's history in place of the report
 }
@@ -39,6 +40,7 @@ Options is cli.Cli {
   orbits as "ORBITS",
   terminals as "TERMINALS",
   min_elevation as "--min-elevation DEGREES",
+  min_stay as "--min-stay TIME",
   demand as "--demand FILE",
   replay as "--replay TERMINAL"
 }
@@ -74,6 +76,7 @@ fn run(options: Options) {
     min_elevation_deg: options.min_elevation,
     duration: options.duration,
     step: options.step,
+    min_stay: options.min_stay,
   }
 
   output = if options.replay is some(name) {
