@@ -48,3 +48,8 @@ awk -F, 'NR == 1 { print "terminal,from,until"; next }
 (export STET_CORES=4; storm --demand busy.csv) > report
 (export STET_CORES=1; storm --demand busy.csv) | cmp report -
 grep -q '^Beam capacity ran out' report
+
+# So it is when they look ahead too.
+(export STET_CORES=4; storm --demand busy.csv --min-stay 3m) > report
+(export STET_CORES=1; storm --demand busy.csv --min-stay 3m) | cmp report -
+grep -q '^Beam capacity ran out' report
