@@ -63,6 +63,7 @@ fn run(options: Options) {
   // The report and the replay both keep to the limits that the planner gave.
   claim before simulation.run_step(scenario, _, _) {
     identical(scenario.min_elevation_deg, options.min_elevation)
+      and scenario.min_stay == options.min_stay
   }
 
   claim before slots.SlotTable.new(_, _, slots_per_satellite) {

@@ -105,6 +105,11 @@ fn run_step(scenario: Scenario, time: Duration, dropped_at: [Duration]) -> Step 
     any Beams.snapshot() returned table { not scenario.can_stay(table, terminal, time) }
   }
 
+  // It tries every lasting satellite before any short-lived one.
+  claim before Beams.move(terminal, satellites) {
+    scenario.has_lasting_first(terminal, satellites, time)
+  }
+
   // Each slot or drop that's reported is what the table answered.
   claim every event in result.events {
     event.outcome is :went_idle(_) or handover.is_borne_out(event)
@@ -212,6 +217,49 @@ spec fn Scenario.is_in_view(self, terminal: Int, satellite: Int, time: Duration)
   0 <= terminal < @terminals.size
     and 0 <= satellite < @satellites.size
     and @satellites[satellite].orbit.is_in_view(@min_elevation_deg, @terminals[terminal].site, time)
+}
+
+// Whether the satellite will be above the minimum when the stay is over, wherever it is now.
+spec fn Scenario.is_lasting(self, terminal: Int, satellite: Int, time: Duration) -> Bool {
+  @min_stay is some(stay) and @is_above_minimum(terminal, satellite, time + stay)
+}
+
+spec fn Scenario.has_lasting_first(
+  self,
+  terminal: Int,
+  satellites: [Size],
+  time: Duration,
+) -> Bool {
+  every place, satellite in satellites {
+    if @is_lasting(terminal, satellite, time) {
+      every better in satellites[..place] { @is_lasting(terminal, better, time) }
+    }
+  }
+}
+
+// A terminal that takes its turn while a lasting satellite has a free slot gets a slot on a lasting
+// satellite. This puts together what run_step claims of each move, and what the table claims.
+pub proof fn gets_a_lasting_slot(
+  scenario: Scenario,
+  time: Duration,
+  terminal: Size,
+  satellites: [Size],
+  before: SlotTable,
+  after: SlotTable,
+  found: Size?,
+  free: Size,
+) {
+  require every satellite in 0..scenario.satellites.size {
+    if scenario.is_in_view(terminal, satellite, time) { satellites.has(satellite) }
+  }
+
+  require scenario.has_lasting_first(terminal, satellites, time)
+  require slots.is_move(before, after, terminal, satellites, found)
+  require scenario.is_in_view(terminal, free, time) and scenario.is_lasting(terminal, free, time)
+  require before.links.count(link => link == free) < before.slots_per_satellite
+  claim found is some(taken)
+    and after.links[terminal] == taken
+    and scenario.is_lasting(terminal, taken, time)
 }
 
 // Whether the terminal holds a slot on a satellite that's in view.

@@ -97,6 +97,17 @@ pub spec fn Sky.shows(self, orbits: [Orbit], time: Duration, min_elevation_deg: 
     }
 }
 
+// Whether the sky has these satellites where they'll be when a stay that begins at this time is
+// over.
+pub spec fn Sky.foresees(self, orbits: [Orbit], time: Duration, min_stay: Duration?) -> Bool {
+  stay = min_stay else return @after_min_stay is none
+  @after_min_stay is some(later)
+    and later.size == orbits.size
+    and every satellite, orbit in orbits {
+      identical(later[satellite], orbit.position(time + stay))
+    }
+}
+
 pub fn Sky.new(
   orbits: [Orbit],
   time: Duration,
@@ -104,6 +115,7 @@ pub fn Sky.new(
   min_stay: Duration? = none,
 ) -> Sky {
   claim result.shows(orbits, time, min_elevation_deg)
+  claim result.foresees(orbits, time, min_stay)
 
   Sky {
     positions: orbits.map(orbit => orbit.position(time)),
@@ -129,7 +141,7 @@ pub fn Sky.is_visible(self, site: Site, satellite: Size) -> Bool {
 
 // Whether the satellite will be above the minimum elevation from the site when the minimum stay is
 // over. If there's no minimum stay, any satellite will do.
-fn Sky.is_lasting(self, site: Site, satellite: Size) -> Bool {
+pub fn Sky.is_lasting(self, site: Site, satellite: Size) -> Bool {
   later = @after_min_stay else return true
   site.elevation_deg(later[satellite]) > @min_elevation_deg
 }
@@ -143,11 +155,19 @@ pub fn Sky.visible_from(self, site: Site) -> List<Size> {
     if @is_visible(site, satellite) { result.has(satellite) }
   }
 
+  claim every place, satellite in result {
+    if @is_lasting(site, satellite) {
+      every better in result[..place] { @is_lasting(site, better) }
+    }
+  }
+
   var sightings = List<Sighting>()
   for satellite in 0..@positions.size {
     invariant every earlier in 0..satellite {
       if @is_visible(site, earlier) { sightings.any(seen => seen.satellite == earlier) }
     }
+
+    invariant every seen in sightings { seen.is_lasting == @is_lasting(site, seen.satellite) }
 
     if not @is_visible(site, satellite) { continue }
     elevation_deg = @elevation_deg(site, satellite)
@@ -156,7 +176,17 @@ pub fn Sky.visible_from(self, site: Site) -> List<Size> {
     sightings.push(Sighting { satellite, elevation_deg, is_rising, is_lasting })
   }
 
-  sightings.sort_by(seen => (not seen.is_lasting, not seen.is_rising, -seen.elevation_deg))
+  sightings.sort_by(seen => (not seen.is_rising, -seen.elevation_deg))
+
+  // The sort is stable. It's a separate one since the prover can't follow a key that holds a float.
+  sightings.sort_by(seen => not seen.is_lasting)
+  prove every seen in sightings { seen.is_lasting == @is_lasting(site, seen.satellite) }
+  prove every place, seen in sightings {
+    if seen.is_lasting {
+      every better in sightings[..place] { better.is_lasting }
+    }
+  }
+
   sightings.map(seen => seen.satellite)
 }
 

@@ -46,8 +46,8 @@ pub fn SlotTable.move(edit self, terminal: Size, satellites: [Size]) -> Size? {
   found
 }
 
-// Whether the terminal now has a slot on `found`, which is one of these satellites, or else they're
-// all full and it's where it was.
+// Whether the terminal now has a slot on `found`, which is the first of these satellites that had
+// one free, or else they're all full and it's where it was.
 pub spec fn is_move(
   before: SlotTable,
   after: SlotTable,
@@ -56,10 +56,19 @@ pub spec fn is_move(
   found: Size?,
 ) -> Bool {
   0 <= terminal < after.links.size and keeps_the_rest(before, after, terminal) and match found {
-    some(satellite) => satellites.has(satellite) and after.links[terminal] == satellite
+    some(satellite) => satellites.has(satellite)
+      and after.links[terminal] == satellite
+      and before.is_full_up_to(satellite, satellites)
     none => identical(after, before) and every satellite in satellites {
       after.links.count(link => link == satellite) == after.slots_per_satellite
     }
+  }
+}
+
+// Whether every satellite that's listed before this one is full.
+spec fn SlotTable.is_full_up_to(self, found: Size, satellites: [Size]) -> Bool {
+  satellites.find(found) is some(place) and every passed in satellites[..place] {
+    @links.count(link => link == passed) == @slots_per_satellite
   }
 }
 
