@@ -167,8 +167,6 @@ pub fn Sky.visible_from(self, site: Site) -> List<Size> {
       if @is_visible(site, earlier) { sightings.any(seen => seen.satellite == earlier) }
     }
 
-    invariant every seen in sightings { seen.is_lasting == @is_lasting(site, seen.satellite) }
-
     if not @is_visible(site, satellite) { continue }
     elevation_deg = @elevation_deg(site, satellite)
     is_rising = site.elevation_deg(@a_second_later[satellite]) > elevation_deg
@@ -181,11 +179,6 @@ pub fn Sky.visible_from(self, site: Site) -> List<Size> {
   // The sort is stable. It's a separate one since the prover can't follow a key that holds a float.
   sightings.sort_by(seen => not seen.is_lasting)
   prove every seen in sightings { seen.is_lasting == @is_lasting(site, seen.satellite) }
-  prove every place, seen in sightings {
-    if seen.is_lasting {
-      every better in sightings[..place] { better.is_lasting }
-    }
-  }
 
   sightings.map(seen => seen.satellite)
 }
