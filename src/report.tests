@@ -1,6 +1,8 @@
 // These tests work out the whole report from who held which slot in the plain model.
 // simulation.tests shows that those are the slots that are really held, in the same worlds.
-import ./helpers { World, all_worlds }
+import random
+import ./demand { Window }
+import ./helpers { World, all_worlds, random_world }
 import ./model { Frame }
 
 fn was_dropped(frames: [Frame], terminal: Size) -> Bool {
@@ -29,12 +31,34 @@ fn expected_availability(frames: [Frame]) -> Text {
   "{digits.first_bytes(digits.size - 2)}.{digits.last_bytes(2)}%"
 }
 
-fn expected_summary(scenario: Scenario, frames: [Frame]) -> List<Text> {
+// The count of active terminals only changes where a window opens or closes, so this counts them
+// there and at midnight.
+fn expected_warning(world: World, frames: [Frame]) -> List<Text> {
+  var times: List<Duration> = [0s]
+  for terminal in world.scenario.terminals {
+    for window in terminal.windows { times.extend([window.from, window.until]) }
+  }
+
+  var peak = 0, peak_time = 0s
+  for time in times.sorted() {
+    active = count_terminals(frames, each => model.is_active(world, time, each))
+    if active > peak {
+      peak = active
+      peak_time = time
+    }
+  }
+
+  if frames.any(frame => frame.active.count(each => each) >= peak) { return [] }
+  ["Warning: the run missed the peak of demand, {peak} active at {clock_time(peak_time)}"]
+}
+
+fn expected_summary(world: World, frames: [Frame]) -> List<Text> {
+  scenario = world.scenario
   no_free_slot = count_terminals(frames, each => was_dropped_for(frames, each, :no_free_slot))
   none_in_view = count_terminals(frames, each => was_dropped_for(frames, each, :none_in_view))
   verdict = if no_free_slot > 0 { "ran out" } else { "held" }
-  [
-    "Beam capacity {verdict} in {clock_time(scenario.duration)}",
+  heading: List<Text> = ["Beam capacity {verdict} in {clock_time(scenario.duration)}"]
+  heading + expected_warning(world, frames) + [
     "satellites {scenario.satellites.size}",
     "slots per satellite {scenario.slots_per_satellite}",
     "terminals {scenario.terminals.size}",
@@ -124,7 +148,7 @@ fn titled(title: Text, header: Text, rows: List<Text>) -> List<Text> {
 fn check_report_against_model(world: World, worst: Int) {
   scenario = world.scenario
   frames = model.run(world)
-  expected = expected_summary(scenario, frames)
+  expected = expected_summary(world, frames)
     + titled("Hours", "hour peak active dropped no free slot availability", expected_hours(frames))
     + titled("Worst minutes", "minute dropped no free slot", expected_minutes(frames, worst))
     + titled(
@@ -150,4 +174,41 @@ test "every figure in the report follows from the slots that were held" (seed: u
 test "the report matches the model's in eventful runs" {
   worst = each(3, 1000)
   for world in all_worlds(each(model.eventful_seeds)) { check_report_against_model(world, worst) }
+}
+
+// A few terminals whose windows begin and end on every third hour or a second later, so that they
+// often touch or overlap, and a peak can tie or last a second. The run takes up to four days.
+fn world_with_peaks(seed: u64) -> World {
+  var rng = random.new(seed)
+  step = [3h, 3h + 1s, 6h, 9h, 27h][rng.below(5)]
+  duration = 3h * (1 + rng.below(32))
+  var world = random_world(seed, terminals: 1 + rng.below(5), slots: rng.below(2), duration)
+  world.scenario.step = step
+  world.scenario.satellites.truncate(2)
+  for edit terminal in world.scenario.terminals {
+    for _ in 0..rng.below(4) {
+      from = 3h * rng.below(8) + 1s * rng.below(2)
+      until = if rng.below(8) == 0 { 24h } else { 3h * rng.below(8) + 1s * rng.below(2) }
+      if from != until { terminal.windows.push(Window { from, until }) }
+    }
+  }
+
+  world
+}
+
+test "a report warns exactly if no step had as many active terminals as the day's peak" (
+  seed: u64,
+) {
+  check_report_against_model(world_with_peaks(seed), worst: 1)
+}
+
+test "the warning matches the model's in 300 runs, many with it and many without" {
+  var warnings = 0
+  for seed in 0..300 {
+    world = world_with_peaks(u64(seed))
+    check_report_against_model(world, worst: 1)
+    warnings += expected_warning(world, model.run(world)).size
+  }
+
+  expect 50 <= warnings <= 250
 }
