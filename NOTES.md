@@ -14,6 +14,7 @@ None.
 8. Windows that cover the whole day give the same output as no `--demand`.
 9. With `--min-stay`, a terminal that takes its turn while a lasting satellite has a free slot gets a slot on a lasting satellite.
 10. Without `--min-stay`, nothing about how long a satellite will stay in view changes a report or a replay, beyond whether it's rising.
+11. A report has the warning exactly if no step of its run had as many active terminals as the day's peak.
 
 ## Other rules
 - A run starts with no terminal connected. Steps are at 0, one step, two steps and so on, before the duration ends. Both are whole seconds, and no step is refused for being long.

@@ -57,3 +57,50 @@ pub fn status(windows: [Window], time: Duration, step: Duration) -> Status {
     if is_active_now { :still_active } else { :still_idle }
   }
 }
+
+// The most terminals that are active at once, and the earliest time of day at which they are.
+pub data Peak { active: Int, time: Duration }
+
+// Counts the active terminals over the whole day, whatever a run's steps may see of it.
+pub type DailyDemand {
+  changes: Map<Duration, Int> = Map(),  // How much the count changes at each time of day.
+}
+
+pub fn DailyDemand.new() -> DailyDemand { DailyDemand {} }
+
+pub fn DailyDemand.add_terminal(edit self, windows: [Window]) {
+  // Where its windows overlap, the terminal only counts once.
+  var counted_until = 0s
+  for (from, until) in active_spans(windows).sorted() {
+    if until <= counted_until { continue }
+    @changes.get_or_insert(max(from, counted_until), 0) += 1
+    @changes.get_or_insert(until, 0) -= 1
+    counted_until = until
+  }
+}
+
+// Returns when a terminal is active, as spans that don't run past midnight.
+fn active_spans(windows: [Window]) -> List<(Duration, Duration)> {
+  if windows.is_empty() { return [(0s, 24h)] }
+  var spans = List<(Duration, Duration)>()
+  for window in windows {
+    if window.from < window.until {
+      spans.push((window.from, window.until))
+    } else {
+      spans.push((window.from, 24h))
+      spans.push((0s, window.until))
+    }
+  }
+
+  spans
+}
+
+pub fn DailyDemand.peak(self) -> Peak {
+  var peak = Peak { active: 0, time: 0s }, active = 0
+  for time in @changes.keys().sorted() {
+    active += @changes[time]
+    if active > peak.active { peak = Peak { active, time } }
+  }
+
+  peak
+}

@@ -1,5 +1,6 @@
 // Runs a scenario and writes up what happened.
 import unicode
+import ./demand { DailyDemand }
 import ./handover { Cause }
 import ./hours { Hours, Usage }
 import ./simulation { Scenario }
@@ -15,7 +16,7 @@ pub fn report(scenario: Scenario, worst_minutes: Int) -> Text {
   })
 
   sections = [
-    summary(scenario, tally, hours.whole_run),
+    summary(scenario, tally, hours),
     hours_section(hours),
     minutes_section(tally, worst_minutes),
     satellites_section(scenario, tally),
@@ -25,7 +26,7 @@ pub fn report(scenario: Scenario, worst_minutes: Int) -> Text {
   sections.join("\n")
 }
 
-fn summary(scenario: Scenario, tally: Tally, usage: Usage) -> Text {
+fn summary(scenario: Scenario, tally: Tally, hours: Hours) -> Text {
   no_free_slot = tally.terminals.count(totals => totals.time_dropped.has(:no_free_slot))
   none_in_view = tally.terminals.count(totals => totals.time_dropped.has(:none_in_view))
   verdict = if no_free_slot == 0 { "held" } else { "ran out" }
@@ -37,11 +38,22 @@ fn summary(scenario: Scenario, tally: Tally, usage: Usage) -> Text {
     ["terminals dropped", "{tally.terminals.count(totals => totals.drops > 0)}"],
     ["  with no free slot", "{no_free_slot}"],
     ["  with none in view", "{none_in_view}"],
-    ["availability", availability_cell(usage)],
+    ["availability", availability_cell(hours.whole_run)],
   ]
 
   "Beam capacity {verdict} in {clock_time(scenario.duration)}\n"
+    + missed_peak_warning(scenario, hours)
     + unicode.format_table(rows, [:left, :right])
+}
+
+// Returns a line if no step had as many active terminals as the day's peak, and otherwise nothing.
+fn missed_peak_warning(scenario: Scenario, hours: Hours) -> Text {
+  var day = DailyDemand()
+  for terminal in scenario.terminals { day.add_terminal(terminal.windows) }
+
+  peak = day.peak()
+  if hours.list.any(hour => hour.peak_active >= peak.active) { return "" }
+  "Warning: the run missed the peak of demand, {peak.active} active at {clock_time(peak.time)}\n"
 }
 
 fn hours_section(hours: Hours) -> Text {

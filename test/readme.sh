@@ -32,6 +32,10 @@ example --slots 50 --duration 24h --demand demand.csv > day
 section 'A day with busy hours' | sed '1d; /^…$/d' > shown
 expect_shown_in day
 
+example --slots 50 --demand demand.csv > report
+section 'Missing the peak' | sed 1d > shown
+head -n 2 report | diff shown -
+
 example --slots 64 --min-stay 3m > report
 section 'Looking ahead' | sed 1d > shown
 head -n 9 report | diff shown -
