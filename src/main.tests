@@ -850,3 +850,40 @@ test "there's no warning if some step has as many active terminals as the peak" 
     expect result == CommandResult { stdout }
   })
 }
+
+test "a second --demand is refused, and doesn't replace the first" with scenarios {
+  with_tool(() => {
+    write_file("offices.csv", "terminal,from,until\noffice,08:00,17:00\n")
+    write_file("homes.csv", "terminal,from,until\nhome,17:00,23:00\n")
+    result = run_on(
+      high,
+      "office,10,0\nhome,10,0\n",
+      "",
+      "--slots 1 --demand offices.csv --demand homes.csv",
+    )
+    expect result.exit_code == 2 and result.stdout == "" and result.stderr.contains("--demand")
+  })
+}
+
+test "any option that's given twice is refused by name, even with the same value" with scenarios {
+  options = [
+    ("--slots", "1"),
+    ("--min-elevation", "25"),
+    ("--demand", "demand.csv"),
+    ("--duration", "1m"),
+    ("--step", "10s"),
+    ("--min-stay", "1m"),
+    ("--worst", "10"),
+    ("--replay", "ann"),
+  ]
+
+  command = "orbits.csv terminals.csv " + options.map(((name, value)) => "{name} {value}").join(" ")
+  (name, value) = options[each(0..options.size)]
+  with_tool(() => {
+    write_file("demand.csv", "terminal,from,until\nann,0:00,1:00\n")
+    expect run_command(command).exit_code == 0
+    result = run_command("{command} {name}{each(" ", "=")}{value}")
+    expect result.exit_code == 2 and result.stdout == ""
+    expect result.stderr.contains("{name} was given twice")
+  })
+}
