@@ -1,6 +1,7 @@
 import cores
 import random
 import ./helpers { connected_count, slots_add_up, table_with }
+import ./model
 
 fn leaver(terminal: Size, from: Size, visible: List<Size>) -> Request {
   Request { terminal, leaving: from, visible, needed_since: 1m }
@@ -184,5 +185,70 @@ test "no terminal is dropped if waiting would have got it a slot" (seed: u64, sl
 test "no drop is needless in 900 crowded steps" {
   for seed in 0..300 {
     for slots in 1..=3 { check_no_needless_drop(u64(seed), slots) }
+  }
+}
+
+// Returns a step in which nearly every slot is taken, and nearly every terminal has to leave for
+// one of the next few satellites in a circle. The terminals are sorted by satellite, either way
+// round, or mixed. So a free slot may be passed on many times in a round, or only once.
+fn packed_step(seed: u64, satellites: Size, slots: Size) -> (List<Size?>, List<Request>) {
+  var rng = random.new(seed), requests = List<Request>()
+  var links = List<Size?>.filled_by(satellites * slots, index => index / slots)
+  for _ in 0..rng.below(4) { links[rng.below(links.size)] = none }
+
+  match rng.below(3) {
+    0 => links.reverse()
+    1 => rng.shuffle(edit links)
+    else => {}
+  }
+
+  reach = 1 + rng.below(satellites - 1)
+  for terminal, link in links {
+    from = link else continue
+    if rng.below(12) == 0 { continue }
+    var visible = List<Size>.filled_by(reach, ahead => (from + 1 + ahead) % satellites)
+    rng.shuffle(edit visible)
+    visible.truncate(if rng.below(40) == 0 { 0 } else { 1 + rng.below(3) })
+    requests.push(leaver(terminal, from, visible))
+  }
+
+  (links, requests)
+}
+
+type Satellites = Int where 2 <= it <= 12
+
+// Returns each terminal that left its satellite, in order, and where it went.
+fn departures(
+  links: [Size?],
+  requests: [Request],
+  satellites: Size,
+  slots: Size,
+) -> List<(Size, Size?)> {
+  events = with Beams = table_with(links, satellites, slots) { hand_over(requests) }
+  events.map(
+    event => (event.terminal, if event.outcome is :handed_over(_, to) { to } else { none })
+  )
+}
+
+fn check_order(seed: u64, satellites: Size, slots: Size) {
+  (links, requests) = packed_step(seed, satellites, slots)
+  var in_view = links.map(link => if link is some(held) { [held] } else { List<Size>() })
+  for request in requests { in_view[request.terminal] = request.visible }
+
+  expect departures(links, requests, satellites, slots) == model.departures(links, in_view, slots)
+}
+
+test "terminals move and give up in the order of the model's plain rounds" (
+  seed: u64,
+  satellites: Satellites,
+  slots: FewSlots,
+) {
+  check_order(seed, satellites, slots)
+}
+
+test "the order matches the model's in 400 packed steps" {
+  set_time_limit(120s)
+  for seed in 0..400 {
+    check_order(u64(seed), satellites: 2 + seed % 9, slots: 1 + seed % 4)
   }
 }

@@ -58,7 +58,7 @@ pub fn run(world: World) -> List<Frame> {
       if not frame.active[terminal] { frame.after[terminal] = none }
     }
 
-    frame.hand_over(scenario.slots_per_satellite)
+    _ = frame.hand_over(scenario.slots_per_satellite)
     frame.connect(scenario.slots_per_satellite, earlier: frames)
     links = frame.after
     frames.push(frame)
@@ -147,8 +147,9 @@ fn Frame.is_beyond_help(self, terminal: Size) -> Bool {
     and @waits_for(terminal).all(other => other >= terminal and @waits_for(other).has(terminal))
 }
 
-fn Frame.hand_over(edit self, slots: Size) {
-  var beyond_help = List.filled(@after.size, false)
+// Returns each terminal that left its satellite, in order, and where it went.
+fn Frame.hand_over(edit self, slots: Size) -> List<(Size, Size?)> {
+  var beyond_help = List.filled(@after.size, false), left = List<(Size, Size?)>()
   while any terminal in 0..@after.size { @has_to_leave(terminal) } {
     at_start = copy @after
     for terminal in 0..@after.size {
@@ -158,12 +159,32 @@ fn Frame.hand_over(edit self, slots: Size) {
       } else {
         _ = @take_best(terminal, slots)
       }
+
+      if not @has_to_leave(terminal) { left.push((terminal, @after[terminal])) }
     }
 
     if @after == at_start {
       beyond_help = List.filled_by(@after.size, terminal => @is_beyond_help(terminal))
     }
   }
+
+  left
+}
+
+// Runs just the handovers of one step, for terminals that hold these slots and see these satellites.
+pub fn departures(links: [Size?], in_view: [List<Size>], slots: Size) -> List<(Size, Size?)> {
+  var frame = Frame {
+    time: 0s,
+    length: 1s,
+    was_active: List.filled(links.size, true),
+    active: List.filled(links.size, true),
+    in_view,
+    before: links,
+    after: links,
+    gave_up: List.filled(links.size, false),
+  }
+
+  frame.hand_over(slots)
 }
 
 fn Frame.joins_queue(self, terminal: Size) -> Bool {
