@@ -252,3 +252,17 @@ test "the order matches the model's in 400 packed steps" {
     check_order(u64(seed), satellites: 2 + seed % 9, slots: 1 + seed % 4)
   }
 }
+
+type ManySlots = Int where 1 <= it <= 60
+
+// Each terminal is allowed a try in each of the first two rounds, and one to give up. Its leaving
+// is a reason for one more try at the satellite that it leaves, and at each that it sees.
+test "terminals try only a few times each, however many slots there are" (
+  seed: u64,
+  satellites: Satellites,
+  slots: ManySlots,
+) {
+  (links, requests) = packed_step(seed, satellites, slots)
+  with Beams = table_with(links, satellites, slots) { _ = hand_over(requests) }
+  expect Beams.move.calls.size <= requests.sum(request => 4 + request.visible.size)
+}
