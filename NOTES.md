@@ -15,6 +15,7 @@ None.
 9. With `--min-stay`, a terminal that takes its turn while a lasting satellite has a free slot gets a slot on a lasting satellite.
 10. Without `--min-stay`, nothing about how long a satellite will stay in view changes a report or a replay, beyond whether it's rising.
 11. A report has the warning exactly if no step of its run had as many active terminals as the day's peak.
+12. However crowded a step is, terminals take their turns and give up in the order given below. No shortcut for speed may change it.
 
 ## Other rules
 - A run starts with no terminal connected. Steps are at 0, one step, two steps and so on, before the duration ends. Both are whole seconds, and no step is refused for being long.
@@ -40,4 +41,5 @@ None.
 - A replay says `idle, released SATELLITE` when the terminal goes idle with a slot, and `idle` when it starts idle or goes idle without one. On becoming active it's `connected` or `dropped`, and never `still dropped`.
 - Names are compared byte for byte. The report leaves out invisible direction marks, so a name that has one can't be copied from it into `--replay`.
 - In a demand file, `until` may be 24:00:00 as well as 24:00. From 00:00 until 24:00 is the whole day, and from 00:00 until 00:00 is refused.
+- Under the same constellation, twice the terminals and slots take about twice as long, however crowded the run is and however its terminals are sorted.
 - A file with no rows is refused, so that an empty export can't pass as a run without drops.

@@ -1,6 +1,6 @@
 // How terminals get a slot, move it to another satellite, or lose it.
 import ./beams { Beams }
-import ./standstill
+import ./rounds { Rounds }
 
 // A terminal that needs a slot, because it has none or because its satellite has set.
 pub data Request {
@@ -124,28 +124,36 @@ pub fn settle(requests: [Request]) -> List<Event> {
 
 // Takes each of these terminals off its satellite. One terminal's move can make room for another,
 // so nobody gives up until a whole round has moved nobody, and then only those that have to.
-fn hand_over(take leavers: List<Request>) -> List<Event> {
+fn hand_over(leavers: [Request]) -> List<Event> {
   claim before Beams.move(terminal, satellites) { was_asked(leavers, terminal, satellites) }
   claim every event in result { is_borne_out(event) }
   claim every Beams.release(terminal) returned _ { has_loss(result, terminal) }
-  claim every event in result { answers_one_of(old leavers, event) }
+  claim every event in result { answers_one_of(leavers, event) }
 
-  var events = List<Event>(), giving_up = Set<Size>()
-  while not leavers.is_empty() {
-    invariant every request in leavers { (old leavers).has(request) }
+  // Unless it's crowded, the first round is the only one.
+  var events = List<Event>(), stuck = List<Request>()
+  for request in leavers {
+    invariant every each in stuck { leavers.has(each) }
+    invariant every event in events { answers_one_of(leavers, event) }
 
-    var stuck = List<Request>()
-    for request in leavers {
-      fallback: Fallback = if giving_up.has(request.terminal) { :give_up } else { :keep }
-      if try_to_leave(request, fallback) is some(outcome) {
-        events.push(Event { terminal: request.terminal, outcome })
-      } else {
-        stuck.push(request)
-      }
+    match try_to_leave(request, :keep) {
+      some(outcome) => events.push(Event { terminal: request.terminal, outcome })
+      none => stuck.push(request)
     }
+  }
 
-    if stuck.size == leavers.size { giving_up = standstill.who_gives_up(stuck) }
-    leavers = stuck
+  var turns = Rounds(stuck)
+  while turns.next_turn() is some(turn) {
+    invariant every event in events { answers_one_of(leavers, event) }
+
+    request = stuck[turn.place]
+    fallback: Fallback = if turn.has_to_give_up { :give_up } else { :keep }
+    if try_to_leave(request, fallback) is some(outcome) {
+      events.push(Event { terminal: request.terminal, outcome })
+      turns.record_departure(turn.place)
+    } else {
+      turns.record_stay(turn.place)
+    }
   }
 
   events

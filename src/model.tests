@@ -171,7 +171,8 @@ fn Frame.hand_over(edit self, slots: Size) -> List<(Size, Size?)> {
   left
 }
 
-// Runs just the handovers of one step, for terminals that hold these slots and see these satellites.
+// Runs just the handovers of one step, for terminals that hold these slots and see these
+// satellites.
 pub fn departures(links: [Size?], in_view: [List<Size>], slots: Size) -> List<(Size, Size?)> {
   var frame = Frame {
     time: 0s,

@@ -5,7 +5,7 @@ fn giving_up(terminals: [(Size, List<Size>)]) -> List<Size> {
     Request { terminal, leaving, visible, needed_since: 0s }
   })
 
-  who_gives_up(stuck).keys()
+  Waits(stuck, List.filled(stuck.size, true)).who_gives_up().sorted()
 }
 
 test "those that wait for nobody give up, and those that wait for them hold on" {

@@ -1,0 +1,109 @@
+// Whose turn it is, among terminals that have to leave their satellites and have failed once.
+//
+// They take turns in order, round after round. But a crowded step can have thousands of rounds in
+// which few move, so this skips the turns of terminals whose satellites must all still be full.
+// Those would change nothing. Terminals are known here by their places in that order.
+import bitset { BitSet }
+import sorted { SortedSet }
+import ./handover { Request }
+import ./standstill { Waits }
+
+pub type Rounds {
+  leavers: [Request],
+  is_stuck: List<Bool>,
+  stuck_count: Size,
+  lines: Map<Size, Line>,            // For each satellite that a leaver sees.
+  may_have_room: BitSet = BitSet(),  // Satellites that freed a slot, until they're found full.
+  due: SortedSet<Size>,              // It includes the next in line for each of those.
+  next_place: Size = 0,              // How far this round has come.
+  giving_up: Set<Size> = Set(),
+  waits: Waits? = none,  // Made at the first standstill, since few terminals may be left by then.
+}
+
+pub data Turn { place: Size, has_to_give_up: Bool }
+
+// The terminals that see a satellite, in order.
+type Line {
+  places: List<Size> = [],
+  remaining: BitSet = BitSet(),  // Indexes into places. One that has left is removed when it's met.
+}
+
+// In the first of these rounds, everybody has a turn.
+pub fn Rounds.new(leavers: [Request]) -> Rounds {
+  var lines = Map<Size, Line>(), due = SortedSet<Size>()
+  for place, request in leavers {
+    _ = due.add(place)
+    for satellite in request.visible {
+      edit line = lines.get_or_insert_by(satellite, () => Line {})
+      line.remaining.add(line.places.size)
+      line.places.push(place)
+    }
+  }
+
+  Rounds {
+    leavers,
+    is_stuck: List.filled(leavers.size, true),
+    stuck_count: leavers.size,
+    lines,
+    due,
+  }
+}
+
+// Returns none once everybody has left. Follow each turn with `record_stay` or `record_departure`.
+pub fn Rounds.next_turn(edit self) -> Turn? {
+  if @stuck_count == 0 { return none }
+  if @due.is_empty() { @break_standstill() }
+
+  place =
+    @due.iter().at_least(@next_place).first() else @due.first() else panic("somebody gives up")
+  _ = @due.remove(place)
+  @next_place = place + 1
+  Turn { place, has_to_give_up: @giving_up.has(place) }
+}
+
+// A whole round would move nobody, so this begins one in which some give up.
+fn Rounds.break_standstill(edit self) {
+  var waits = @waits.take() else Waits(@leavers, @is_stuck)
+  places = waits.who_gives_up()
+  @waits = waits
+  @giving_up = Set.of(places)
+  @due = SortedSet.of(places)
+  @next_place = 0
+}
+
+// Records that the terminal found all its satellites full, and kept its slot.
+pub fn Rounds.record_stay(edit self, place: Size) {
+  for satellite in @leavers[place].visible { @may_have_room.remove(satellite) }
+}
+
+// Records that the terminal has moved or given up. Its slot goes on offer, and any other offer
+// that it had passes down the line.
+pub fn Rounds.record_departure(edit self, place: Size) {
+  request = @leavers[place]
+  @is_stuck[place] = false
+  @stuck_count -= 1
+  if edit @waits is some(waits) { waits.remove(place) }
+
+  if request.leaving is some(freed) { @offer(freed) }
+  for satellite in request.visible {
+    if @may_have_room.has(satellite) { @offer(satellite) }
+  }
+}
+
+// Gives a turn to the next terminal that sees the satellite, in this round or else in the next.
+fn Rounds.offer(edit self, satellite: Size) {
+  edit line = @lines.get(satellite) else return
+  @may_have_room.add(satellite)
+  place = line.first_from(@next_place, @is_stuck) else line.first_from(0, @is_stuck) else return
+  _ = @due.add(place)
+}
+
+// Returns the first terminal in the line that's still stuck, from this place on.
+fn Line.first_from(edit self, start: Size, is_stuck: [Bool]) -> Size? {
+  var index = @places.partition_point(place => place < start)
+  loop {
+    index = try @remaining.first_from(index)
+    if is_stuck[@places[index]] { return @places[index] }
+    @remaining.remove(index)
+  }
+}
