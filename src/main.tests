@@ -887,3 +887,27 @@ test "any option that's given twice is refused by name, even with the same value
     expect result.stderr.contains("{name} was given twice")
   })
 }
+
+test "of two equally high satellites, the earlier in the file is taken" with scenarios {
+  stdout = "00:00:00  connected to y at 41.0°\n00:00:10  end of the run\n"
+
+  // The first is x's mirror image, and the second is its own orbit.
+  satellites = "{each("y,550,53,180,175", "y,550,53,0,355")}\nx,550,53,0,-5\n"
+  with_tool(() => {
+    result = run_on(satellites, "ann,0,0\n", "", "--slots 1 --duration 10s --replay ann")
+    expect result == CommandResult { stdout }
+  })
+}
+
+test "a satellite that's only a little lower doesn't tie" with scenarios {
+  stdout = "00:00:00  connected to x at 41.0°\n00:00:10  end of the run\n"
+  with_tool(() => {
+    result = run_on(
+      "lower,550,53,0,-5.00001\ny,550,53,0,355\nx,550,53,0,-5\n",
+      "ann,0,0\nbob,0,0\n",
+      "",
+      "--slots 1 --duration 10s --replay bob",
+    )
+    expect result == CommandResult { stdout }
+  })
+}
