@@ -1,3 +1,4 @@
+import random
 import ./helpers { textbook_elevation }
 
 fn over_equator(longitude_deg: Angle) -> Orbit {
@@ -112,4 +113,52 @@ test "the cheap test never hides a satellite that's just above the minimum" (
   site = Site(latitude / 10, 0)
   minimum = MinElevation.of(Sky(orbits, 0s, 0).elevation_deg(site, 0) - 1e-9) else return
   expect Sky(orbits, 0s, minimum).is_visible(site, 0)
+}
+
+type Tilt = Int where 0 <= it <= 180
+type Offset = Int where 1 <= it <= 12
+type FewSeconds = Int where 0 <= it <= 30
+
+test "satellites that are equally high keep the input's order, however their orbits are written" (
+  altitude: LowAltitude,
+  tilt: Tilt,
+  offset: Offset,
+  is_rising: Bool,
+  seconds: FewSeconds,
+  seed: u64,
+) {
+  // These are one orbit and its mirror image in the equator, each written in four ways.
+  phase = F64(if is_rising { -offset } else { offset })
+  var orbits = List<Orbit>()
+  for (node_deg, phase_deg) in [(0.0, phase), (180.0, phase + 180)] {
+    for node in [node_deg, node_deg - 360] {
+      for turned in [phase_deg, phase_deg - 360 * phase_deg.sign()] {
+        orbits.push(Orbit {
+          altitude_km: F64(altitude) + 200,
+          inclination_deg: F64(tilt),
+          node_deg: node,
+          phase_deg: turned,
+        })
+      }
+    }
+  }
+
+  var rng = random.new(seed)
+  rng.shuffle(edit orbits)
+  expect Sky(orbits, 1s * seconds, 0).visible_from(Site(0, 0)) == [0, 1, 2, 3, 4, 5, 6, 7]
+}
+
+test "elevations are compared to the nearest millionth of a degree" (seed: u64) {
+  // These are all rising, and span a few millionths of a degree.
+  var rng = random.new(seed)
+  middle = -1 - 10 * rng.float()
+  orbits = List.filled_by(12, _ => over_equator(middle + 1e-6 * rng.float()))
+  sky = Sky(orbits, 0s, 0)
+  site = Site(0, 0)
+  ranks = sky.visible_from(site).map(satellite => {
+    digits = sky.elevation_deg(site, satellite).to_fixed(6).replace(".", "")
+    (-(digits.to_int() else panic("it's a number")), satellite)
+  })
+
+  expect ranks.size == 12 and ranks.is_sorted()
 }
