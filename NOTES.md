@@ -23,7 +23,7 @@ None.
 - A terminal is active at a step if that step's time is in one of its windows, or if it has none. Otherwise it's idle. A window or a gap that falls between two steps has no effect.
 - Terminals that go idle release their slots first in the step, even if their satellite has just set. That's neither a handover nor a drop.
 - Nothing is seen between steps. A terminal keeps its satellite until the first step at which that's no longer above the minimum elevation, and exactly at the minimum isn't above it.
-- A terminal prefers a rising satellite to a setting one, then the higher one, then the earlier in the file. It takes the best one that has a free slot. A satellite is rising if it will be higher a second later.
+- A terminal prefers a rising satellite to a setting one, then the higher one, to the nearest millionth of a degree, then the earlier in the file. It takes the best one that has a free slot. A satellite is rising if it will be higher a second later.
 - With `--min-stay`, lasting satellites come before short-lived ones, and each kind is in the order above. A satellite in view is lasting if it's also above the minimum elevation exactly that long after the step, even if it sets and rises again in between.
 - A terminal takes a short-lived satellite if no lasting one has a free slot at its turn, since rule 5 doesn't let it be dropped. It doesn't wait for a lasting one's slot to come free later in the step, and it keeps the short-lived one until that sets.
 - Nobody is moved off a visible satellite to make room or to spread the load. So "ran out" means that a terminal found no free slot under these rules, though a central planner might have fitted it in.

@@ -86,6 +86,11 @@ pub fn elevation(world: World, time: Duration, terminal: Size, satellite: Size) 
   textbook_elevation(orbit, time.float_seconds(), latitude, longitude)
 }
 
+// In millionths of a degree.
+fn rounded_elevation(world: World, time: Duration, terminal: Size, satellite: Size) -> F64 {
+  (elevation(world, time, terminal, satellite) * 1_000_000 + 0.5).floor()
+}
+
 fn in_view(world: World, time: Duration, terminal: Size) -> List<Size> {
   var rising = List<Size>(), setting = List<Size>()
   for satellite in 0..world.scenario.satellites.size {
@@ -95,8 +100,8 @@ fn in_view(world: World, time: Duration, terminal: Size) -> List<Size> {
     if is_rising { rising.push(satellite) } else { setting.push(satellite) }
   }
 
-  rising.sort_by(satellite => -elevation(world, time, terminal, satellite))
-  setting.sort_by(satellite => -elevation(world, time, terminal, satellite))
+  rising.sort_by(satellite => -rounded_elevation(world, time, terminal, satellite))
+  setting.sort_by(satellite => -rounded_elevation(world, time, terminal, satellite))
   usual = rising + setting
   usual.filter(satellite => not is_short_lived(world, time, terminal, satellite))
     + usual.filter(satellite => is_short_lived(world, time, terminal, satellite))

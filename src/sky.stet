@@ -148,7 +148,7 @@ pub fn Sky.is_lasting(self, site: Site, satellite: Size) -> Bool {
 
 // Returns the visible satellites, best first. Lasting ones come before short-lived ones. Then one
 // that's rising comes before one that's setting, since it should stay up for longer, and after that
-// the higher one is better.
+// the higher one is better, and then the earlier.
 pub fn Sky.visible_from(self, site: Site) -> List<Size> {
   claim every satellite in result { satellite < @positions.size and @is_visible(site, satellite) }
   claim every satellite in 0..@positions.size {
@@ -171,10 +171,13 @@ pub fn Sky.visible_from(self, site: Site) -> List<Size> {
     elevation_deg = @elevation_deg(site, satellite)
     is_rising = site.elevation_deg(@a_second_later[satellite]) > elevation_deg
     is_lasting = @is_lasting(site, satellite)
-    sightings.push(Sighting { satellite, elevation_deg, is_rising, is_lasting })
+
+    // Without rounding, an error in the last bit would choose between two that are equally high.
+    microdegrees = (elevation_deg * 1e6).round()
+    sightings.push(Sighting { satellite, microdegrees, is_rising, is_lasting })
   }
 
-  sightings.sort_by(seen => (not seen.is_rising, -seen.elevation_deg))
+  sightings.sort_by(seen => (not seen.is_rising, -seen.microdegrees))
 
   // The sort is stable. It's a separate one since the prover can't follow a key that holds a float.
   sightings.sort_by(seen => not seen.is_lasting)
@@ -183,4 +186,4 @@ pub fn Sky.visible_from(self, site: Site) -> List<Size> {
   sightings.map(seen => seen.satellite)
 }
 
-type Sighting { satellite: Size, elevation_deg: F64, is_rising: Bool, is_lasting: Bool }
+type Sighting { satellite: Size, microdegrees: F64, is_rising: Bool, is_lasting: Bool }
