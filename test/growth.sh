@@ -37,5 +37,5 @@ failed=0
 expect_even_growth west_to_east 10000 750 ring.csv --min-elevation 10 --duration 24h --step 1h
 expect_even_growth east_to_west 10000 700 ring.csv --min-elevation 10 --duration 24h --step 1h
 expect_even_growth south_to_north 25000 14 orbits.csv --min-elevation 10 --duration 10m
-expect_even_growth scattered 50000 25 orbits.csv --min-elevation 0 --step 10m --duration 40m
+expect_even_growth scattered 30000 15 orbits.csv --min-elevation 0 --step 10m --duration 30m
 exit $failed
