@@ -911,3 +911,31 @@ test "a satellite that's only a little lower doesn't tie" with scenarios {
     expect result == CommandResult { stdout }
   })
 }
+
+test "names that differ only by a direction mark are refused as a repeat" with scenarios {
+  stderr = "handover: terminals.csv: name: ann is used on line 2, and again on line 3\n"
+  with_tool(() => {
+    result = run_on(high, "ann,10,0\nann\u{200e},80,0\n", "", "--slots 1 --duration 10s")
+    expect result == CommandResult { exit_code: 2, stderr }
+  })
+}
+
+test "a name with a direction mark can be given without it" with scenarios {
+  stdout = """
+    00:00:00  idle
+    00:01:00  connected to high at 78.2°
+    00:02:00  idle, released high
+    00:03:00  end of the run
+
+    """
+
+  with_tool(() => {
+    result = run_on(
+      "hi\u{61c}gh,35793,0,0,0\n",
+      "ann\u{200e},10,0\n",
+      "\u{200f}ann,00:01,00:02\n",
+      "--slots 1 --duration 3m --demand demand.csv --replay ann",
+    )
+    expect result == CommandResult { stdout }
+  })
+}
