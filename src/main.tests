@@ -1,4 +1,5 @@
 // These tests run the real main on a simulated machine.
+import random
 import server/scenarios { CommandResult, run_command, start_command, write_file }
 
 // These move east along the equator at 3.52° a minute, and are above 25° from the ground within
@@ -937,5 +938,59 @@ test "a name with a direction mark can be given without it" with scenarios {
       "--slots 1 --duration 3m --demand demand.csv --replay ann",
     )
     expect result == CommandResult { stdout }
+  })
+}
+
+// Returns the name with up to two direction marks in each of its gaps, and at each end.
+fn with_marks(name: Str, edit rng: random.Rng) -> Text {
+  var marked = ""
+  for index in 0..=name.size {
+    for _ in 0..rng.below(3) {
+      marked.add(["\u{61c}", "\u{200e}", "\u{200f}"][rng.below(3)])
+    }
+
+    if index < name.size { marked.push_char(Char(name[index])) }
+  }
+
+  marked
+}
+
+// Takes the names of two satellites, two terminals, a row of demand and a replay. It returns what
+// comes of a report and of that replay.
+fn run_with_names(names: [Text]) -> List<CommandResult> {
+  ["", " --replay={names[5]}"].map(replay => {
+    run_on(
+      "{names[0]},35793,0,0,0\n{names[1]},35793,0,0,9\n",
+      "{names[2]},10,0\n{names[3]},80,0\n",
+      "{names[4]},0:00,0:01\n",
+      "--slots 1 --duration 2m --step 1m --demand demand.csv{replay}",
+    )
+  })
+}
+
+// In a file, the spaces around a name aren't part of it.
+const spellings: List<Text> = ["a", "b", "a b", " a", "b\t ", " ", ""]
+
+test "direction marks in names change nothing that's printed, and nothing that's refused" (
+  seed: u64,
+) with scenarios {
+  // It starts from names that are accepted, and changes one, which may then be blank or repeated.
+  var rng = random.new(seed), names: List<Text> = ["a", "b", "a", "b", "a", "b"]
+  names[rng.below(5)] = spellings[rng.below(spellings.size)]
+  names[5] = ["a", "b", "b", ""][rng.below(4)]
+  var marked = List<Text>()
+  for name in names { marked.push(with_marks(name, edit rng)) }
+
+  with_tool(() => { expect run_with_names(marked) == run_with_names(names) })
+}
+
+test "a name with nothing but direction marks is refused as blank, wherever it is" with scenarios {
+  var names: List<Text> = ["a", "b", "a", "b", "a", "b"]
+  names[each(0..names.size)] = "\u{200e}\u{61c}\u{200f}"
+  with_tool(() => {
+    result = run_with_names(names)[1]
+    expect result.exit_code == 2
+      and result.stdout == ""
+      and result.stderr.contains("can't be blank")
   })
 }
