@@ -39,7 +39,8 @@ None.
 - Worst minutes are ranked by dropped terminals, whatever the cause, the earlier first in a tie. A minute with no drop, or with no step in it, isn't listed.
 - Satellites are listed in the file's order, and dropped terminals by how long they found no free slot, longest first.
 - A replay says `idle, released SATELLITE` when the terminal goes idle with a slot, and `idle` when it starts idle or goes idle without one. On becoming active it's `connected` or `dropped`, and never `still dropped`.
-- Names are compared byte for byte. The report leaves out invisible direction marks, so a name that has one can't be copied from it into `--replay`.
+- Names are compared byte for byte, once their direction marks are removed and, in a file, the spaces and tabs around them. A mark in any other cell, or outside a cell's quotes, is a character like any other.
+- The report shows any other control character in a name as U+FFFD, so such a name can't be copied from it into `--replay`.
 - In a demand file, `until` may be 24:00:00 as well as 24:00. From 00:00 until 24:00 is the whole day, and from 00:00 until 00:00 is refused.
 - Under the same constellation, twice the terminals and slots take about twice as long, however crowded the run is and however its terminals are sorted.
 - A file with no rows is refused, so that an empty export can't pass as a run without drops.

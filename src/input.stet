@@ -6,33 +6,45 @@ import ./sky { Altitude, Angle, Inclination, Latitude, Longitude, Orbit, Site }
 
 pub data Invalid { message: Text }
 
-type Name = Text where not it.is_blank(), "can't be blank"
+// A name as it was written, which may have invisible direction marks.
+pub type WrittenName = Text where not without_marks(it).is_blank(), "can't be blank"
+
+// The report's tables leave these marks out, so they can't be what tells two names apart.
+pub fn without_marks(name: Str) -> Text {
+  name.replace("\u{61c}", "").replace("\u{200e}", "").replace("\u{200f}", "")
+}
+
+const cell_padding = ascii_set(" \t")
+
+// A mark at either end of a cell keeps the reader from trimming the spaces next to it.
+fn read_name(cell: WrittenName) -> Text { without_marks(cell).trim_chars(cell_padding) }
 
 data OrbitRow {
-  name: Name,
+  name: WrittenName,
   altitude_km: Altitude,
   inclination_deg: Inclination,
   node_deg: Angle,
   phase_deg: Angle,
 }
 
-data TerminalRow { name: Name, latitude_deg: Latitude, longitude_deg: Longitude }
-data DemandRow { terminal: Text, from: Text, until: Text }
+data TerminalRow { name: WrittenName, latitude_deg: Latitude, longitude_deg: Longitude }
+data DemandRow { terminal: WrittenName, from: Text, until: Text }
 
 OrbitRow is csv.Csv
 TerminalRow is csv.Csv
 DemandRow is csv.Csv
 
 pub fn parse_satellites(text: Str) -> List<Satellite> {
-  parse_rows<OrbitRow>(text, row => row.name).map(row => {
+  parse_rows<OrbitRow>(text, row => read_name(row.name)).map(row => {
     OrbitRow { name, altitude_km, inclination_deg, node_deg, phase_deg } = row
-    Satellite { name, orbit: Orbit { altitude_km, inclination_deg, node_deg, phase_deg } }
+    orbit = Orbit { altitude_km, inclination_deg, node_deg, phase_deg }
+    Satellite { name: read_name(name), orbit }
   })
 }
 
 pub fn parse_terminals(text: Str) -> List<Terminal> {
-  parse_rows<TerminalRow>(text, row => row.name).map(row => {
-    Terminal { name: row.name, site: Site(row.latitude_deg, row.longitude_deg) }
+  parse_rows<TerminalRow>(text, row => read_name(row.name)).map(row => {
+    Terminal { name: read_name(row.name), site: Site(row.latitude_deg, row.longitude_deg) }
   })
 }
 
@@ -42,8 +54,9 @@ pub fn parse_demand(text: Str, take terminals: List<Terminal>) -> List<Terminal>
   for position, terminal in terminals { positions[terminal.name] = position }
 
   each_row<DemandRow>(text, (row, line) => {
-    position = positions.get(row.terminal)
-      else fail bad_cell("terminal", row.terminal, "isn't a terminal's name", line)
+    name = read_name(row.terminal)
+    position =
+      positions.get(name) else fail bad_cell("terminal", name, "isn't a terminal's name", line)
     terminals[position].windows.push(parse_window(row, line))
   })
 

@@ -6,7 +6,7 @@ import io
 import system
 import ./beams { Beams }
 import ./handover
-import ./input
+import ./input { WrittenName }
 import ./replay
 import ./report
 import ./simulation { MinStay, Scenario, Seconds, Terminal }
@@ -31,7 +31,7 @@ data Options {
   step: Seconds = 10s,          // the time between steps
   min_stay: MinStay?,           // prefer satellites that will be in view this much later (1s to 1h)
   worst: MinuteCount = 10,      // how many of the worst minutes to list
-  replay: Text?,                // print this terminal's history in place of the report
+  replay: WrittenName?,         // print this terminal's history in place of the report
 }
 
 type MinuteCount = Int where it >= 1
@@ -80,7 +80,8 @@ fn run(options: Options) {
     min_stay: options.min_stay,
   }
 
-  output = if options.replay is some(name) {
+  output = if options.replay is some(written) {
+    name = input.without_marks(written)
     terminal = scenario.terminals.find_where(each => each.name == name)
       else fail Failure.bad_input("{options.terminals.text()} has no terminal named {name}")
     replay.history(scenario, terminal)
