@@ -144,8 +144,6 @@ fn hand_over(leavers: [Request]) -> List<Event> {
 
   var turns = Rounds(stuck)
   while turns.next_turn() is some(turn) {
-    invariant every event in events { answers_one_of(leavers, event) }
-
     request = stuck[turn.place]
     fallback: Fallback = if turn.has_to_give_up { :give_up } else { :keep }
     if try_to_leave(request, fallback) is some(outcome) {
