@@ -1,5 +1,6 @@
-// A slow, plain version of a run, written from NOTES.md, for other tests to compare with. It has
-// one queue, no events and the textbook's geometry. Keep it from calling the code that it checks.
+// A slow, plain version of a run, written from README.md and NOTES.md, for other tests to compare
+// with. It has one queue, no events and the textbook's geometry. Keep it from calling the code that
+// it checks.
 //
 // The two geometries differ by under a millionth of a degree, which is too little to decide a
 // choice in a random world.
