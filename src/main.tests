@@ -1,32 +1,14 @@
 // These tests run the real main on a simulated machine.
 import random
-import server/scenarios { CommandResult, run_command, start_command, write_file }
-
-// These move east along the equator at 3.52° a minute, and are above 25° from the ground within
-// 8.46° of them. So from longitude 0, A is in view until 2:24, B from 1:52 to 6:40, and C from 2:09
-// to 6:57.
-const orbits = """
-  name,altitude_km,inclination_deg,node_deg,phase_deg
-  A,550,0,0,0
-  B,550,0,0,-15
-  C,550,0,0,-16
-  """
-
-const terminals = """
-  name,latitude_deg,longitude_deg
-  pole,90,0
-  ann,0,0
-  bob,0,0
-  """
-
-const pass = "orbits.csv terminals.csv --min-elevation 25 --step 1m"
-
-fn with_tool(scene: fn()) {
-  files = [("orbits.csv", orbits.bytes), ("terminals.csv", terminals.bytes)]
-  scenarios.run(main, autostart: false, files: files, scene)
+import server/scenarios { CommandResult, run_command, start_command }
+import ./command/tool {
+  File, demand, high, orbits, pass, pass_satellites, pass_terminals, run_tool, terminals,
+  usual_arguments, with_files,
 }
 
-test "the report on a pass that was worked out by hand" with scenarios {
+with scenarios
+
+test "the report on a pass that was worked out by hand" {
   stdout = """
     Beam capacity ran out in 00:08:00
     satellites                3
@@ -62,40 +44,29 @@ test "the report on a pass that was worked out by hand" with scenarios {
 
     """
 
-  with_tool(() => {
-    expect run_command("{pass} --slots 1 --duration 8m --worst 3") == CommandResult { stdout }
-  })
+  expect run_tool(pass, "--step 1m --slots 1 --duration 8m --worst 3") == CommandResult { stdout }
 }
 
-test "with enough slots and coverage, capacity holds and nobody is dropped" with scenarios {
-  with_tool(() => {
-    write_file("terminals.csv", terminals.replace("pole,90,0\n", ""))
-    report = run_command("{pass} --slots 2 --duration 7m").stdout
-    expect report.starts_with("Beam capacity held")
-    expect report.contains("handovers                  2\nterminals dropped          0\n")
-    expect report.contains("Worst minutes\nnone\n")
-      and report.ends_with("Dropped terminals\nnone\n")
-  })
+test "with enough slots and coverage, capacity holds and nobody is dropped" {
+  files = [orbits(pass_satellites), terminals("ann,0,0\nbob,0,0")]
+  report = run_tool(files, "--step 1m --slots 2 --duration 7m").stdout
+  expect report.starts_with("Beam capacity held")
+  expect report.contains("handovers                  2\nterminals dropped          0\n")
+  expect report.contains("Worst minutes\nnone\n") and report.ends_with("Dropped terminals\nnone\n")
 }
 
-test "by default a run lasts an hour, in steps of 10 s, and lists ten minutes" with scenarios {
-  command = "orbits.csv terminals.csv --slots 1 --min-elevation 25"
-  with_tool(() => {
-    result = run_command(command)
-    expect result.exit_code == 0
-    expect result == run_command("{command} --duration 1h --step 10s --worst 10")
-  })
+test "by default a run lasts an hour, in steps of 10 s, and lists ten minutes" {
+  result = run_tool(pass, "--slots 1")
+  expect result.exit_code == 0
+  expect result == run_tool(pass, "--slots 1 --duration 1h --step 10s --worst 10")
 }
 
-test "capacity holds if terminals are only dropped with no satellite in view" with scenarios {
-  with_tool(() => {
-    report = run_command("{pass} --slots 2 --duration 8m").stdout
-    expect report.starts_with("Beam capacity held")
-      and report.contains("with none in view       3\n")
-  })
+test "capacity holds if terminals are only dropped with no satellite in view" {
+  report = run_tool(pass, "--step 1m --slots 2 --duration 8m").stdout
+  expect report.starts_with("Beam capacity held") and report.contains("with none in view       3\n")
 }
 
-test "a replay tells one terminal's part in that pass" with scenarios {
+test "a replay tells one terminal's part in that pass" {
   ann = """
     00:00:00  connected to A at 90.0°
     00:03:00  handed over from A to C at 38.3°
@@ -111,15 +82,13 @@ test "a replay tells one terminal's part in that pass" with scenarios {
 
     """
 
-  with_tool(() => {
-    expect run_command("{pass} --slots 1 --duration 8m --replay ann")
-      == CommandResult { stdout: ann }
-    expect run_command("{pass} --slots 1 --duration 8m --replay bob")
-      == CommandResult { stdout: bob }
-  })
+  expect run_tool(pass, "--step 1m --slots 1 --duration 8m --replay ann")
+    == CommandResult { stdout: ann }
+  expect run_tool(pass, "--step 1m --slots 1 --duration 8m --replay bob")
+    == CommandResult { stdout: bob }
 }
 
-test "a replay says when the cause of an outage changes" with scenarios {
+test "a replay says when the cause of an outage changes" {
   stdout = """
     00:00:00  dropped: no free slot
     00:07:00  still dropped: none in view
@@ -127,27 +96,17 @@ test "a replay says when the cause of an outage changes" with scenarios {
 
     """
 
-  with_tool(() => {
-    expect run_command("{pass} --slots 0 --duration 9m --replay ann") == CommandResult { stdout }
-  })
+  expect run_tool(pass, "--step 1m --slots 0 --duration 9m --replay ann")
+    == CommandResult { stdout }
 }
 
 // E starts over ann and moves east, and W starts over bob and moves west. Five minutes later they
 // have changed places, so each terminal needs the other's slot.
-fn write_crossing(more_terminals: Str = "") {
-  write_file(
-    "orbits.csv",
-    "name,altitude_km,inclination_deg,node_deg,phase_deg\nE,550,0,0,0\nW,550,180,20,0\n",
-  )
-  write_file(
-    "terminals.csv",
-    "name,latitude_deg,longitude_deg\nann,0,0\nbob,0,20\n{more_terminals}",
-  )
-}
+const crossing_satellites = "E,550,0,0,0\nW,550,180,20,0\n"
+const crossing_terminals = "ann,0,0\nbob,0,20\n"
+const crossing_options = "--step 5m --duration 6m"
 
-const crossing = "orbits.csv terminals.csv --slots 1 --min-elevation 25 --step 5m --duration 6m"
-
-test "a drop that lasts no time counts in every part of the report" with scenarios {
+test "a drop that lasts no time counts in every part of the report" {
   stdout = """
     Beam capacity ran out in 00:06:00
     satellites                 2
@@ -178,61 +137,52 @@ test "a drop that lasts no time counts in every part of the report" with scenari
 
     """
 
-  with_tool(() => {
-    write_crossing()
-    expect run_command(crossing) == CommandResult { stdout }
-  })
+  files = [orbits(crossing_satellites), terminals(crossing_terminals)]
+  expect run_tool(files, "{crossing_options} --slots 1") == CommandResult { stdout }
 }
 
-test "a slot goes to a terminal that was waiting, and not to one that lost its own in that step"
-    with scenarios {
-  with_tool(() => {
-    write_crossing(more_terminals: "cat,0,0\n")
-    expect run_command("{crossing} --replay cat").stdout.contains("00:05:00  connected to W")
-    expect run_command("{crossing} --replay ann").stdout
-      .ends_with("00:05:00  dropped from E: no free slot\n00:06:00  end of the run\n")
-  })
+test "a slot goes to a terminal that was waiting, and not to one that lost its own in that step" {
+  files = [orbits(crossing_satellites), terminals("{crossing_terminals}cat,0,0\n")]
+  expect run_tool(files, "{crossing_options} --slots 1 --replay cat").stdout
+    .contains("00:05:00  connected to W")
+  expect run_tool(files, "{crossing_options} --slots 1 --replay ann").stdout
+    .ends_with("00:05:00  dropped from E: no free slot\n00:06:00  end of the run\n")
 }
 
-test "when two full satellites change places, only one terminal is dropped" with scenarios {
-  with_tool(() => {
-    write_crossing()
-    write_file(
-      "terminals.csv",
-      "name,latitude_deg,longitude_deg\na1,0,0\na2,0,0\na3,0,0\nb1,0,20\nb2,0,20\nb3,0,20\n",
-    )
-    report = run_command(crossing.replace("--slots 1", "--slots 3")).stdout
-    expect report.contains("handovers                  5\nterminals dropped          1\n")
-  })
+test "when two full satellites change places, only one terminal is dropped" {
+  files = [
+    orbits(crossing_satellites),
+    terminals("a1,0,0\na2,0,0\na3,0,0\nb1,0,20\nb2,0,20\nb3,0,20\n"),
+  ]
+
+  report = run_tool(files, "{crossing_options} --slots 3").stdout
+  expect report.contains("handovers                  5\nterminals dropped          1\n")
 }
 
-test "a replay of an unknown terminal is refused" with scenarios {
+test "a replay of an unknown terminal is refused" {
   stderr = "handover: terminals.csv has no terminal named cat\n"
-  with_tool(() => {
-    expect run_command("{pass} --slots 1 --replay cat") == CommandResult { exit_code: 2, stderr }
-  })
+  expect run_tool(pass, "--step 1m --slots 1 --replay cat")
+    == CommandResult { exit_code: 2, stderr }
 }
 
-test "a name can't send control characters to the screen" with scenarios {
-  with_tool(() => {
-    write_file("orbits.csv", orbits.replace("A,", "A\u{1b}[2J,"))
-    output = run_command("{pass} --slots 1 {each("--worst 1", "--replay ann")}").stdout
-    expect output.contains("[2J") and not output.contains("\u{1b}")
-  })
+test "a name can't send control characters to the screen" {
+  files = [orbits(pass_satellites.replace("A,", "A\u{1b}[2J,")), terminals(pass_terminals)]
+  output = run_tool(files, "--step 1m --slots 1 {each("--worst 1", "--replay ann")}").stdout
+  expect output.contains("[2J") and not output.contains("\u{1b}")
 }
 
-test "a file that's missing or wrong is named, and the exit code is 2" with scenarios {
-  with_tool(() => {
+test "a file that's missing or wrong is named, and the exit code is 2" {
+  with_files(pass, () => {
     expect run_command("orbits.csv x --slots 1 --min-elevation 25")
       == CommandResult { exit_code: 2, stderr: "handover: x: no such file or folder\n" }
-
-    write_file("terminals.csv", "{terminals}\ncat,91,0")
-    stderr = "handover: terminals.csv: latitude_deg: must be from -90 to 90, on line 5\n"
-    expect run_command("{pass} --slots 1") == CommandResult { exit_code: 2, stderr }
   })
+
+  files = [orbits(pass_satellites), terminals("{pass_terminals}\ncat,91,0")]
+  stderr = "handover: terminals.csv: latitude_deg: must be from -90 to 90, on line 5\n"
+  expect run_tool(files, "--step 1m --slots 1") == CommandResult { exit_code: 2, stderr }
 }
 
-test "an option that's missing or out of range is named, and the exit code is 2" with scenarios {
+test "an option that's missing or out of range is named, and the exit code is 2" {
   (options, culprit) = each(
     ("--min-elevation 25", "--slots"),
     ("--slots 1", "--min-elevation"),
@@ -252,33 +202,21 @@ test "an option that's missing or out of range is named, and the exit code is 2"
     ("--slots 1 --min-elevation 25 --min-stay soon", "--min-stay"),
   )
 
-  with_tool(() => {
+  with_files(pass, () => {
     result = run_command("orbits.csv terminals.csv {options}")
     expect result.exit_code == 2 and result.stdout == "" and result.stderr.contains(culprit)
   })
 }
 
-test "a reader that goes away ends the tool with 141" with scenarios {
-  with_tool(() => {
-    process = start_command("{pass} --slots 1")
+test "a reader that goes away ends the tool with 141" {
+  with_files(pass, () => {
+    process = start_command("{usual_arguments} --step 1m --slots 1")
     process.close_output()
     expect process.wait_for_exit(1m) == 141
   })
 }
 
-// This one stays over longitude 0.
-const high = "high,35793,0,0,0\n"
-
-// Writes the three files from their rows, and runs the tool on them.
-fn run_on(satellites: Str, places: Str, windows: Str, options: Str) -> CommandResult {
-  write_file("orbits.csv", "name,altitude_km,inclination_deg,node_deg,phase_deg\n{satellites}")
-  write_file("terminals.csv", "name,latitude_deg,longitude_deg\n{places}")
-  write_file("demand.csv", "terminal,from,until\n{windows}")
-  run_command("orbits.csv terminals.csv --min-elevation 25 {options}")
-}
-
-test "an office and a home share a slot, and an hour with nobody active has no availability"
-    with scenarios {
+test "an office and a home share a slot, and an hour with nobody active has no availability" {
   stdout = """
     Beam capacity held in 03:00:00
     satellites                 1
@@ -308,19 +246,17 @@ test "an office and a home share a slot, and an hour with nobody active has no a
 
     """
 
-  with_tool(() => {
-    result = run_on(
-      high,
-      "home,10,0\noffice,10,1\n",
-      "office,00:00,01:00\nhome,1:00,02:00\n",
-      "--slots 1 --duration 3h --step 10m --demand demand.csv",
-    )
-    expect result == CommandResult { stdout }
-  })
+  files = [
+    orbits(high),
+    terminals("home,10,0\noffice,10,1\n"),
+    demand("office,00:00,01:00\nhome,1:00,02:00\n"),
+  ]
+
+  result = run_tool(files, "--slots 1 --duration 3h --step 10m --demand demand.csv")
+  expect result == CommandResult { stdout }
 }
 
-test "a replay follows windows that overlap, touch and run past midnight, for two days"
-    with scenarios {
+test "a replay follows windows that overlap, touch and run past midnight, for two days" {
   stdout = """
     00:00:00  connected to high at 78.2°
     04:00:00  idle, released high
@@ -335,18 +271,19 @@ test "a replay follows windows that overlap, touch and run past midnight, for tw
 
     """
 
-  with_tool(() => {
-    result = run_on(
-      high,
-      "ship,10,0\n",
-      "ship,22:00,02:00\nship,01:00,03:00\nship,03:00,03:30:01\nship,12:10,12:20\nship,18:00,19:00\n",
-      "--slots 1 --duration 48h --step 30m --demand demand.csv --replay ship",
-    )
-    expect result == CommandResult { stdout }
-  })
+  files = [
+    orbits(high),
+    terminals("ship,10,0\n"),
+    demand(
+      "ship,22:00,02:00\nship,01:00,03:00\nship,03:00,03:30:01\nship,12:10,12:20\nship,18:00,19:00\n"
+    ),
+  ]
+
+  result = run_tool(files, "--slots 1 --duration 48h --step 30m --demand demand.csv --replay ship")
+  expect result == CommandResult { stdout }
 }
 
-test "a terminal that becomes active queues behind those that are waiting" with scenarios {
+test "a terminal that becomes active queues behind those that are waiting" {
   stdout = """
     Beam capacity ran out in 01:35:00
     satellites                1
@@ -381,19 +318,19 @@ test "a terminal that becomes active queues behind those that are waiting" with 
 
     """
 
-  with_tool(() => {
-    result = run_on(
-      high,
-      "late,10,0\nfirst,10,1\ntwice,10,2\npatient,10,3\n",
-      "late,00:40,24:00\nfirst,00:00,00:40\ntwice,00:10,00:30\ntwice,00:50,01:20\npatient,00:20,01:10\n",
-      "--slots 1 --duration 95m --step 10m --demand demand.csv --worst 3",
-    )
-    expect result == CommandResult { stdout }
-  })
+  files = [
+    orbits(high),
+    terminals("late,10,0\nfirst,10,1\ntwice,10,2\npatient,10,3\n"),
+    demand(
+      "late,00:40,24:00\nfirst,00:00,00:40\ntwice,00:10,00:30\ntwice,00:50,01:20\npatient,00:20,01:10\n"
+    ),
+  ]
+
+  result = run_tool(files, "--slots 1 --duration 95m --step 10m --demand demand.csv --worst 3")
+  expect result == CommandResult { stdout }
 }
 
-test "a terminal that's refused on its return is dropped again, and not still dropped"
-    with scenarios {
+test "a terminal that's refused on its return is dropped again, and not still dropped" {
   stdout = """
     00:00:00  idle
     00:10:00  dropped: no free slot
@@ -404,19 +341,19 @@ test "a terminal that's refused on its return is dropped again, and not still dr
 
     """
 
-  with_tool(() => {
-    result = run_on(
-      high,
-      "late,10,0\nfirst,10,1\ntwice,10,2\npatient,10,3\n",
-      "late,00:40,24:00\nfirst,00:00,00:40\ntwice,00:10,00:30\ntwice,00:50,01:20\npatient,00:20,01:10\n",
-      "--slots 1 --duration 95m --step 10m --demand demand.csv --replay twice",
-    )
-    expect result == CommandResult { stdout }
-  })
+  files = [
+    orbits(high),
+    terminals("late,10,0\nfirst,10,1\ntwice,10,2\npatient,10,3\n"),
+    demand(
+      "late,00:40,24:00\nfirst,00:00,00:40\ntwice,00:10,00:30\ntwice,00:50,01:20\npatient,00:20,01:10\n"
+    ),
+  ]
+
+  result = run_tool(files, "--slots 1 --duration 95m --step 10m --demand demand.csv --replay twice")
+  expect result == CommandResult { stdout }
 }
 
-test "the slot of a terminal that goes idle is free for a handover, before one that becomes active"
-    with scenarios {
+test "the slot of a terminal that goes idle is free for a handover, before one that becomes active" {
   stdout = """
     Beam capacity ran out in 00:03:00
     satellites                2
@@ -447,18 +384,17 @@ test "the slot of a terminal that goes idle is free for a handover, before one t
 
     """
 
-  with_tool(() => {
-    result = run_on(
-      "lead,550,0,0,2\ntrail,550,0,0,-5\n",
-      "waker,0,0\nsleeper,0,0\nmover,0,0\n",
-      "sleeper,00:00,00:02\nwaker,00:02,01:00\n",
-      "--slots 1 --duration 3m --step 1m --demand demand.csv",
-    )
-    expect result == CommandResult { stdout }
-  })
+  files = [
+    orbits("lead,550,0,0,2\ntrail,550,0,0,-5\n"),
+    terminals("waker,0,0\nsleeper,0,0\nmover,0,0\n"),
+    demand("sleeper,00:00,00:02\nwaker,00:02,01:00\n"),
+  ]
+
+  result = run_tool(files, "--slots 1 --duration 3m --step 1m --demand demand.csv")
+  expect result == CommandResult { stdout }
 }
 
-test "without --demand, every terminal is active in every hour" with scenarios {
+test "without --demand, every terminal is active in every hour" {
   stdout = """
     Beam capacity held in 02:00:00
     satellites                1
@@ -489,18 +425,11 @@ test "without --demand, every terminal is active in every hour" with scenarios {
 
     """
 
-  with_tool(() => {
-    result = run_on(
-      high,
-      "near,10,0\nalso,10,1\nfar,10,180\n",
-      "",
-      "--slots 2 --duration 2h --step 20m --worst 1",
-    )
-    expect result == CommandResult { stdout }
-  })
+  files = [orbits(high), terminals("near,10,0\nalso,10,1\nfar,10,180\n")]
+  expect run_tool(files, "--slots 2 --duration 2h --step 20m --worst 1") == CommandResult { stdout }
 }
 
-test "a wrong demand file is refused, with its name, the line and the value" with scenarios {
+test "a wrong demand file is refused, with its name, the line and the value" {
   (windows, message) = each(
     ("home,18:00,23:00\nhoem,06:00,07:00\n", `terminal: "hoem" isn't a terminal's name, on line 3`),
     ("home,18:00,18:00:00\n", `until: "18:00:00" is the same time as from, "18:00", on line 2`),
@@ -508,30 +437,24 @@ test "a wrong demand file is refused, with its name, the line and the value" wit
     ("", "expected a header and at least one row"),
   )
 
-  with_tool(() => {
-    result =
-      run_on(high, "home,10,0\n", windows, "--slots 1 --duration 1h --step 10m --demand demand.csv")
-    expect result == CommandResult { exit_code: 2, stderr: "handover: demand.csv: {message}\n" }
-  })
+  files = [orbits(high), terminals("home,10,0\n"), demand(windows)]
+  result = run_tool(files, "--slots 1 --duration 1h --step 10m --demand demand.csv")
+  expect result == CommandResult { exit_code: 2, stderr: "handover: demand.csv: {message}\n" }
 }
 
-test "if nobody is ever active, capacity holds and there's no availability" with scenarios {
-  with_tool(() => {
-    report =
-      run_on(high, "home,10,0\n", "home,18:00,23:00\n", "--slots 0 --demand demand.csv").stdout
-    expect report.starts_with("Beam capacity held") and report.contains("availability         -\n")
-  })
+test "if nobody is ever active, capacity holds and there's no availability" {
+  files = [orbits(high), terminals("home,10,0\n"), demand("home,18:00,23:00\n")]
+  report = run_tool(files, "--slots 0 --demand demand.csv").stdout
+  expect report.starts_with("Beam capacity held") and report.contains("availability         -\n")
 }
 
-test "windows that cover the whole day give the same output as no --demand" with scenarios {
+test "windows that cover the whole day give the same output as no --demand" {
   windows = "pole,0:00,24:00\nann,0:02,0:05\nann,0:05,0:02\nbob,0:01,24:00\nbob,23:00,0:03\n"
-  command =
-    "{pass} --slots 1 --duration 25h {each("", "--replay ann", "--replay bob", "--replay pole")}"
-  with_tool(() => {
-    write_file("demand.csv", "terminal,from,until\n{windows}")
-    result = run_command("{command} --demand demand.csv")
-    expect result.exit_code == 0 and result == run_command(command)
-  })
+  files = pass + [demand(windows)]
+  replay = each("", "--replay ann", "--replay bob", "--replay pole")
+  options = "--step 1m --slots 1 --duration 25h {replay}"
+  result = run_tool(files, "{options} --demand demand.csv")
+  expect result.exit_code == 0 and result == run_tool(files, options)
 }
 
 // From longitude 0, the first is rising, and sets between 2:58 and 2:59. The second is already
@@ -539,7 +462,7 @@ test "windows that cover the whole day give the same output as no --demand" with
 const fast = "fast,550,0,0,-2\n"
 const slow = "slow,8000,0,0,10\n"
 
-test "a satellite that only just lasts is chosen as usual, and kept until it sets" with scenarios {
+test "a satellite that only just lasts is chosen as usual, and kept until it sets" {
   stdout = """
     00:00:00  connected to fast at 66.1°
     00:03:00  handed over from fast to slow at 67.0°
@@ -547,37 +470,24 @@ test "a satellite that only just lasts is chosen as usual, and kept until it set
 
     """
 
-  with_tool(() => {
-    result = run_on(
-      fast + slow,
-      "ann,0,0\n",
-      "",
-      "--slots 1 --duration 5m --step 10s --min-stay 178s --replay ann",
-    )
-    expect result == CommandResult { stdout }
-  })
+  files = [orbits(fast + slow), terminals("ann,0,0\n")]
+  result = run_tool(files, "--slots 1 --duration 5m --step 10s --min-stay 178s --replay ann")
+  expect result == CommandResult { stdout }
 }
 
-test "a satellite that sets a second too soon is avoided, though the run ends before that"
-    with scenarios {
+test "a satellite that sets a second too soon is avoided, though the run ends before that" {
   stdout = """
     00:00:00  connected to slow at 72.2°
     00:01:00  end of the run
 
     """
 
-  with_tool(() => {
-    result = run_on(
-      fast + slow,
-      "ann,0,0\n",
-      "",
-      "--slots 1 --duration 1m --step 10s --min-stay 179s --replay ann",
-    )
-    expect result == CommandResult { stdout }
-  })
+  files = [orbits(fast + slow), terminals("ann,0,0\n")]
+  result = run_tool(files, "--slots 1 --duration 1m --step 10s --min-stay 179s --replay ann")
+  expect result == CommandResult { stdout }
 }
 
-test "a handover avoids a short-lived satellite" with scenarios {
+test "a handover avoids a short-lived satellite" {
   stdout = """
     00:00:00  connected to first at 77.5°
     00:05:50  handed over from first to slow at 62.2°
@@ -585,18 +495,12 @@ test "a handover avoids a short-lived satellite" with scenarios {
 
     """
 
-  with_tool(() => {
-    result = run_on(
-      "first,1200,0,0,-2\nbrief,550,0,0,-20\n{slow}",
-      "ann,0,0\n",
-      "",
-      "--slots 1 --duration 10m --step 10s --min-stay 4m --replay ann",
-    )
-    expect result == CommandResult { stdout }
-  })
+  files = [orbits("first,1200,0,0,-2\nbrief,550,0,0,-20\n{slow}"), terminals("ann,0,0\n")]
+  result = run_tool(files, "--slots 1 --duration 10m --step 10s --min-stay 4m --replay ann")
+  expect result == CommandResult { stdout }
 }
 
-test "if the best lasting satellite is full, the next lasting one is taken" with scenarios {
+test "if the best lasting satellite is full, the next lasting one is taken" {
   stdout = """
     Beam capacity held in 00:02:00
     satellites                 3
@@ -626,18 +530,12 @@ test "if the best lasting satellite is full, the next lasting one is taken" with
 
     """
 
-  with_tool(() => {
-    result = run_on(
-      "{fast}mid,1200,0,0,-12\n{slow}",
-      "ann,0,0\nbob,0,0\n",
-      "",
-      "--slots 1 --duration 2m --step 1m --min-stay 4m",
-    )
-    expect result == CommandResult { stdout }
-  })
+  files = [orbits("{fast}mid,1200,0,0,-12\n{slow}"), terminals("ann,0,0\nbob,0,0\n")]
+  result = run_tool(files, "--slots 1 --duration 2m --step 1m --min-stay 4m")
+  expect result == CommandResult { stdout }
 }
 
-test "a terminal looks ahead past the end of its window" with scenarios {
+test "a terminal looks ahead past the end of its window" {
   stdout = """
     00:00:00  idle
     00:01:00  connected to slow at 70.5°
@@ -646,18 +544,15 @@ test "a terminal looks ahead past the end of its window" with scenarios {
 
     """
 
-  with_tool(() => {
-    result = run_on(
-      fast + slow,
-      "ann,0,0\n",
-      "ann,00:01,00:02\n",
-      "--slots 1 --duration 3m --step 10s --min-stay 3m --demand demand.csv --replay ann",
-    )
-    expect result == CommandResult { stdout }
-  })
+  files = [orbits(fast + slow), terminals("ann,0,0\n"), demand("ann,00:01,00:02\n")]
+  result = run_tool(
+    files,
+    "--slots 1 --duration 3m --step 10s --min-stay 3m --demand demand.csv --replay ann",
+  )
+  expect result == CommandResult { stdout }
 }
 
-test "terminals that look ahead are dropped for the usual causes" with scenarios {
+test "terminals that look ahead are dropped for the usual causes" {
   stdout = """
     Beam capacity ran out in 00:02:00
     satellites                2
@@ -690,19 +585,12 @@ test "terminals that look ahead are dropped for the usual causes" with scenarios
 
     """
 
-  with_tool(() => {
-    result = run_on(
-      "first,1200,0,0,-2\n{slow}",
-      "ann,0,0\nbob,0,0\ncat,0,0\nfar,80,0\n",
-      "",
-      "--slots 1 --duration 2m --step 1m --min-stay 2m",
-    )
-    expect result == CommandResult { stdout }
-  })
+  files = [orbits("first,1200,0,0,-2\n{slow}"), terminals("ann,0,0\nbob,0,0\ncat,0,0\nfar,80,0\n")]
+  result = run_tool(files, "--slots 1 --duration 2m --step 1m --min-stay 2m")
+  expect result == CommandResult { stdout }
 }
 
-test "if the lasting satellites are full, a terminal takes a short-lived one and keeps it"
-    with scenarios {
+test "if the lasting satellites are full, a terminal takes a short-lived one and keeps it" {
   stdout = """
     00:00:00  connected to fast at 66.1°
     00:03:00  handed over from fast to slow at 67.0°
@@ -710,26 +598,18 @@ test "if the lasting satellites are full, a terminal takes a short-lived one and
 
     """
 
-  with_tool(() => {
-    result = run_on(
-      fast + slow,
-      "ann,0,0\nbob,0,0\n",
-      "ann,00:00,00:01\n",
-      "--slots 1 --duration 5m --min-stay 3m --demand demand.csv --replay bob",
-    )
-    expect result == CommandResult { stdout }
-  })
+  files = [orbits(fast + slow), terminals("ann,0,0\nbob,0,0\n"), demand("ann,00:00,00:01\n")]
+  result = run_tool(files, "--slots 1 --duration 5m --min-stay 3m --demand demand.csv --replay bob")
+  expect result == CommandResult { stdout }
 }
 
-test "if every satellite is lasting, or none is, --min-stay changes nothing" with scenarios {
-  command = "{pass} --slots 1 --duration 8m {each("", "--replay ann", "--replay bob")}"
-  with_tool(() => {
-    result = run_command("{command} --min-stay {each("1s", "1h", "3600s")}")
-    expect result.exit_code == 0 and result == run_command(command)
-  })
+test "if every satellite is lasting, or none is, --min-stay changes nothing" {
+  options = "--step 1m --slots 1 --duration 8m {each("", "--replay ann", "--replay bob")}"
+  result = run_tool(pass, "{options} --min-stay {each("1s", "1h", "3600s")}")
+  expect result.exit_code == 0 and result == run_tool(pass, options)
 }
 
-test "a run that ends before the busy hours says that it missed them" with scenarios {
+test "a run that ends before the busy hours says that it missed them" {
   stdout = """
     Beam capacity held in 01:00:00
     Warning: the run missed the peak of demand, 3 active at 18:30:00
@@ -758,19 +638,18 @@ test "a run that ends before the busy hours says that it missed them" with scena
 
     """
 
-  with_tool(() => {
-    result = run_on(
-      high,
-      "ship,10,0\noffice,10,0\nhome,10,0\nshop,10,0\n",
-      "shop,21:00,22:00\noffice,08:00,17:00\nhome,17:00,23:00\nhome,18:00,20:00\nshop,18:30,19:00\n",
-      "--slots 1 --demand demand.csv",
-    )
-    expect result == CommandResult { stdout }
-  })
+  files = [
+    orbits(high),
+    terminals("ship,10,0\noffice,10,0\nhome,10,0\nshop,10,0\n"),
+    demand(
+      "shop,21:00,22:00\noffice,08:00,17:00\nhome,17:00,23:00\nhome,18:00,20:00\nshop,18:30,19:00\n"
+    ),
+  ]
+
+  expect run_tool(files, "--slots 1 --demand demand.csv") == CommandResult { stdout }
 }
 
-test "a run that steps over the peak says that it missed it, even if capacity ran out"
-    with scenarios {
+test "a run that steps over the peak says that it missed it, even if capacity ran out" {
   stdout = """
     Beam capacity ran out in 02:00:00
     Warning: the run missed the peak of demand, 2 active at 00:05:30
@@ -802,18 +681,17 @@ test "a run that steps over the peak says that it missed it, even if capacity ra
 
     """
 
-  with_tool(() => {
-    result = run_on(
-      high,
-      "ann,10,0\nnight,10,0\n",
-      "ann,0:05:30,0:55\nnight,22:00,00:30\n",
-      "--slots 0 --duration 2h --step 1h --demand demand.csv",
-    )
-    expect result == CommandResult { stdout }
-  })
+  files = [
+    orbits(high),
+    terminals("ann,10,0\nnight,10,0\n"),
+    demand("ann,0:05:30,0:55\nnight,22:00,00:30\n"),
+  ]
+
+  result = run_tool(files, "--slots 0 --duration 2h --step 1h --demand demand.csv")
+  expect result == CommandResult { stdout }
 }
 
-test "there's no warning if some step has as many active terminals as the peak" with scenarios {
+test "there's no warning if some step has as many active terminals as the peak" {
   stdout = """
     Beam capacity held in 01:00:00
     satellites                 1
@@ -841,32 +719,28 @@ test "there's no warning if some step has as many active terminals as the peak" 
 
     """
 
-  with_tool(() => {
-    result = run_on(
-      high,
-      "ship,10,0\nearly,10,0\nlate,10,0\n",
-      "ship,00:00,12:00\nship,12:00,24:00\nearly,00:25,00:35\nlate,18:00,19:00\n",
-      "--slots 2 --step 10m --demand demand.csv",
-    )
-    expect result == CommandResult { stdout }
-  })
+  files = [
+    orbits(high),
+    terminals("ship,10,0\nearly,10,0\nlate,10,0\n"),
+    demand("ship,00:00,12:00\nship,12:00,24:00\nearly,00:25,00:35\nlate,18:00,19:00\n"),
+  ]
+
+  expect run_tool(files, "--slots 2 --step 10m --demand demand.csv") == CommandResult { stdout }
 }
 
-test "a second --demand is refused, and doesn't replace the first" with scenarios {
-  with_tool(() => {
-    write_file("offices.csv", "terminal,from,until\noffice,08:00,17:00\n")
-    write_file("homes.csv", "terminal,from,until\nhome,17:00,23:00\n")
-    result = run_on(
-      high,
-      "office,10,0\nhome,10,0\n",
-      "",
-      "--slots 1 --demand offices.csv --demand homes.csv",
-    )
-    expect result.exit_code == 2 and result.stdout == "" and result.stderr.contains("--demand")
-  })
+test "a second --demand is refused, and doesn't replace the first" {
+  files = [
+    orbits(high),
+    terminals("office,10,0\nhome,10,0\n"),
+    demand("office,08:00,17:00\n", name: "offices.csv"),
+    demand("home,17:00,23:00\n", name: "homes.csv"),
+  ]
+
+  result = run_tool(files, "--slots 1 --demand offices.csv --demand homes.csv")
+  expect result.exit_code == 2 and result.stdout == "" and result.stderr.contains("--demand")
 }
 
-test "any option that's given twice is refused by name, even with the same value" with scenarios {
+test "any option that's given twice is refused by name, even with the same value" {
   options = [
     ("--slots", "1"),
     ("--min-elevation", "25"),
@@ -880,8 +754,7 @@ test "any option that's given twice is refused by name, even with the same value
 
   command = "orbits.csv terminals.csv " + options.map(((name, value)) => "{name} {value}").join(" ")
   (name, value) = options[each(0..options.size)]
-  with_tool(() => {
-    write_file("demand.csv", "terminal,from,until\nann,0:00,1:00\n")
+  with_files(pass + [demand("ann,0:00,1:00\n")], () => {
     expect run_command(command).exit_code == 0
     result = run_command("{command} {name}{each(" ", "=")}{value}")
     expect result.exit_code == 2 and result.stdout == ""
@@ -889,39 +762,33 @@ test "any option that's given twice is refused by name, even with the same value
   })
 }
 
-test "of two equally high satellites, the earlier in the file is taken" with scenarios {
+test "of two equally high satellites, the earlier in the file is taken" {
   stdout = "00:00:00  connected to y at 41.0°\n00:00:10  end of the run\n"
 
   // The first is x's mirror image, and the second is its own orbit.
   satellites = "{each("y,550,53,180,175", "y,550,53,0,355")}\nx,550,53,0,-5\n"
-  with_tool(() => {
-    result = run_on(satellites, "ann,0,0\n", "", "--slots 1 --duration 10s --replay ann")
-    expect result == CommandResult { stdout }
-  })
+  files = [orbits(satellites), terminals("ann,0,0\n")]
+  expect run_tool(files, "--slots 1 --duration 10s --replay ann") == CommandResult { stdout }
 }
 
-test "a satellite that's only a little lower doesn't tie" with scenarios {
+test "a satellite that's only a little lower doesn't tie" {
   stdout = "00:00:00  connected to x at 41.0°\n00:00:10  end of the run\n"
-  with_tool(() => {
-    result = run_on(
-      "lower,550,53,0,-5.00001\ny,550,53,0,355\nx,550,53,0,-5\n",
-      "ann,0,0\nbob,0,0\n",
-      "",
-      "--slots 1 --duration 10s --replay bob",
-    )
-    expect result == CommandResult { stdout }
-  })
+  files = [
+    orbits("lower,550,53,0,-5.00001\ny,550,53,0,355\nx,550,53,0,-5\n"),
+    terminals("ann,0,0\nbob,0,0\n"),
+  ]
+
+  expect run_tool(files, "--slots 1 --duration 10s --replay bob") == CommandResult { stdout }
 }
 
-test "names that differ only by a direction mark are refused as a repeat" with scenarios {
+test "names that differ only by a direction mark are refused as a repeat" {
   stderr = "handover: terminals.csv: name: ann is used on line 2, and again on line 3\n"
-  with_tool(() => {
-    result = run_on(high, "ann,10,0\nann\u{200e},80,0\n", "", "--slots 1 --duration 10s")
-    expect result == CommandResult { exit_code: 2, stderr }
-  })
+  files = [orbits(high), terminals("ann,10,0\nann\u{200e},80,0\n")]
+  result = run_tool(files, "--slots 1 --duration 10s")
+  expect result == CommandResult { exit_code: 2, stderr }
 }
 
-test "a name with a direction mark can be given without it" with scenarios {
+test "a name with a direction mark can be given without it" {
   stdout = """
     00:00:00  idle
     00:01:00  connected to high at 78.2°
@@ -930,15 +797,14 @@ test "a name with a direction mark can be given without it" with scenarios {
 
     """
 
-  with_tool(() => {
-    result = run_on(
-      "hi\u{61c}gh,35793,0,0,0\n",
-      "ann\u{200e},10,0\n",
-      "\u{200f}ann,00:01,00:02\n",
-      "--slots 1 --duration 3m --demand demand.csv --replay ann",
-    )
-    expect result == CommandResult { stdout }
-  })
+  files = [
+    orbits("hi\u{61c}gh,35793,0,0,0\n"),
+    terminals("ann\u{200e},10,0\n"),
+    demand("\u{200f}ann,00:01,00:02\n"),
+  ]
+
+  result = run_tool(files, "--slots 1 --duration 3m --demand demand.csv --replay ann")
+  expect result == CommandResult { stdout }
 }
 
 // Returns the name with up to two direction marks in each of its gaps, and at each end.
@@ -955,17 +821,34 @@ fn with_marks(name: Str, edit rng: random.Rng) -> Text {
   marked
 }
 
-// Takes the names of two satellites, two terminals, a row of demand and a replay. It returns what
-// comes of a report and of that replay.
-fn run_with_names(names: [Text]) -> List<CommandResult> {
-  ["", " --replay={names[5]}"].map(replay => {
-    run_on(
-      "{names[0]},35793,0,0,0\n{names[1]},35793,0,0,9\n",
-      "{names[2]},10,0\n{names[3]},80,0\n",
-      "{names[4]},0:00,0:01\n",
-      "--slots 1 --duration 2m --step 1m --demand demand.csv{replay}",
-    )
-  })
+// Everywhere that a name can be written, and a name that's accepted there.
+table Place        | usual_name: Str {
+  first_satellite  | "a"
+  second_satellite | "b"
+  first_terminal   | "a"
+  second_terminal  | "b"
+  demand_row       | "a"
+  replay_option    | "b"
+}
+
+fn usual_names() -> Map<Place, Text> {
+  Map<Place, Text>.of(Place.all, place => (place, place.usual_name))
+}
+
+fn files_with(names: Map<Place, Text>) -> List<File> {
+  [
+    orbits("{names[:first_satellite]},35793,0,0,0\n{names[:second_satellite]},35793,0,0,9\n"),
+    terminals("{names[:first_terminal]},10,0\n{names[:second_terminal]},80,0\n"),
+    demand("{names[:demand_row]},0:00,0:01\n"),
+  ]
+}
+
+const two_steps = "--slots 1 --duration 2m --step 1m --demand demand.csv"
+
+fn report_with(names: Map<Place, Text>) -> CommandResult { run_tool(files_with(names), two_steps) }
+
+fn replay_with(names: Map<Place, Text>) -> CommandResult {
+  run_tool(files_with(names), "{two_steps} --replay={names[:replay_option]}")
 }
 
 // In a file, the spaces around a name aren't part of it.
@@ -973,24 +856,21 @@ const spellings: List<Text> = ["a", "b", "a b", " a", "b\t ", " ", ""]
 
 test "direction marks in names change nothing that's printed, and nothing that's refused" (
   seed: u64,
-) with scenarios {
+) {
   // It starts from names that are accepted, and changes one, which may then be blank or repeated.
-  var rng = random.new(seed), names: List<Text> = ["a", "b", "a", "b", "a", "b"]
-  names[rng.below(5)] = spellings[rng.below(spellings.size)]
-  names[5] = ["a", "b", "b", ""][rng.below(4)]
-  var marked = List<Text>()
-  for name in names { marked.push(with_marks(name, edit rng)) }
+  var rng = random.new(seed), names = usual_names(), marked = Map<Place, Text>()
+  in_files = Place.all.filter(place => place is not :replay_option)
+  names[in_files[rng.below(in_files.size)]] = spellings[rng.below(spellings.size)]
+  names[:replay_option] = ["a", "b", "b", ""][rng.below(4)]
+  for place, name in names { marked[place] = with_marks(name, edit rng) }
 
-  with_tool(() => { expect run_with_names(marked) == run_with_names(names) })
+  expect report_with(marked) == report_with(names)
+  expect replay_with(marked) == replay_with(names)
 }
 
-test "a name with nothing but direction marks is refused as blank, wherever it is" with scenarios {
-  var names: List<Text> = ["a", "b", "a", "b", "a", "b"]
-  names[each(0..names.size)] = "\u{200e}\u{61c}\u{200f}"
-  with_tool(() => {
-    result = run_with_names(names)[1]
-    expect result.exit_code == 2
-      and result.stdout == ""
-      and result.stderr.contains("can't be blank")
-  })
+test "a name with nothing but direction marks is refused as blank, wherever it is" {
+  var names = usual_names()
+  names[each(Place.all)] = "\u{200e}\u{61c}\u{200f}"
+  result = replay_with(names)
+  expect result.exit_code == 2 and result.stdout == "" and result.stderr.contains("can't be blank")
 }
