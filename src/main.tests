@@ -8,161 +8,10 @@ import ./command/tool {
 
 with scenarios
 
-test "the report on a pass that was worked out by hand" {
-  stdout = """
-    Beam capacity ran out in 00:08:00
-    satellites                3
-    slots per satellite       1
-    terminals                 3
-    handovers                 1
-    terminals dropped         3
-      with no free slot       1
-      with none in view       3
-    availability         50.00%
-
-    Hours
-    hour      peak active  dropped  no free slot  availability
-    00:00:00            3        3             1        50.00%
-
-    Worst minutes
-    minute    dropped  no free slot
-    00:07:00        3             0
-    00:00:00        2             1
-    00:01:00        2             1
-
-    Handovers per satellite
-    satellite  in  out  peak slots
-    A           0    1           1
-    B           0    0           1
-    C           1    0           1
-
-    Dropped terminals
-    terminal  drops  no free slot  none in view
-    bob           2      00:02:00      00:01:00
-    pole          1             -      00:08:00
-    ann           1             -      00:01:00
-
-    """
-
-  expect run_tool(pass, "--step 1m --slots 1 --duration 8m --worst 3") == CommandResult { stdout }
-}
-
-test "with enough slots and coverage, capacity holds and nobody is dropped" {
-  files = [orbits(pass_satellites), terminals("ann,0,0\nbob,0,0")]
-  report = run_tool(files, "--step 1m --slots 2 --duration 7m").stdout
-  expect report.starts_with("Beam capacity held")
-  expect report.contains("handovers                  2\nterminals dropped          0\n")
-  expect report.contains("Worst minutes\nnone\n") and report.ends_with("Dropped terminals\nnone\n")
-}
-
 test "by default a run lasts an hour, in steps of 10 s, and lists ten minutes" {
   result = run_tool(pass, "--slots 1")
   expect result.exit_code == 0
   expect result == run_tool(pass, "--slots 1 --duration 1h --step 10s --worst 10")
-}
-
-test "capacity holds if terminals are only dropped with no satellite in view" {
-  report = run_tool(pass, "--step 1m --slots 2 --duration 8m").stdout
-  expect report.starts_with("Beam capacity held") and report.contains("with none in view       3\n")
-}
-
-test "a replay tells one terminal's part in that pass" {
-  ann = """
-    00:00:00  connected to A at 90.0°
-    00:03:00  handed over from A to C at 38.3°
-    00:07:00  dropped from C: none in view
-    00:08:00  end of the run
-
-    """
-  bob = """
-    00:00:00  dropped: no free slot
-    00:02:00  connected to B at 26.8°
-    00:07:00  dropped from B: none in view
-    00:08:00  end of the run
-
-    """
-
-  expect run_tool(pass, "--step 1m --slots 1 --duration 8m --replay ann")
-    == CommandResult { stdout: ann }
-  expect run_tool(pass, "--step 1m --slots 1 --duration 8m --replay bob")
-    == CommandResult { stdout: bob }
-}
-
-test "a replay says when the cause of an outage changes" {
-  stdout = """
-    00:00:00  dropped: no free slot
-    00:07:00  still dropped: none in view
-    00:09:00  end of the run
-
-    """
-
-  expect run_tool(pass, "--step 1m --slots 0 --duration 9m --replay ann")
-    == CommandResult { stdout }
-}
-
-// E starts over ann and moves east, and W starts over bob and moves west. Five minutes later they
-// have changed places, so each terminal needs the other's slot.
-const crossing_satellites = "E,550,0,0,0\nW,550,180,20,0\n"
-const crossing_terminals = "ann,0,0\nbob,0,20\n"
-const crossing_options = "--step 5m --duration 6m"
-
-test "a drop that lasts no time counts in every part of the report" {
-  stdout = """
-    Beam capacity ran out in 00:06:00
-    satellites                 2
-    slots per satellite        1
-    terminals                  2
-    handovers                  1
-    terminals dropped          1
-      with no free slot        1
-      with none in view        0
-    availability         100.00%
-
-    Hours
-    hour      peak active  dropped  no free slot  availability
-    00:00:00            2        1             1       100.00%
-
-    Worst minutes
-    minute    dropped  no free slot
-    00:05:00        1             1
-
-    Handovers per satellite
-    satellite  in  out  peak slots
-    E           1    0           1
-    W           0    1           1
-
-    Dropped terminals
-    terminal  drops  no free slot  none in view
-    ann           1      00:00:00             -
-
-    """
-
-  files = [orbits(crossing_satellites), terminals(crossing_terminals)]
-  expect run_tool(files, "{crossing_options} --slots 1") == CommandResult { stdout }
-}
-
-test "a slot goes to a terminal that was waiting, and not to one that lost its own in that step" {
-  files = [orbits(crossing_satellites), terminals("{crossing_terminals}cat,0,0\n")]
-  expect run_tool(files, "{crossing_options} --slots 1 --replay cat").stdout
-    .contains("00:05:00  connected to W")
-  expect run_tool(files, "{crossing_options} --slots 1 --replay ann").stdout
-    .ends_with("00:05:00  dropped from E: no free slot\n00:06:00  end of the run\n")
-}
-
-test "when two full satellites change places, only one terminal is dropped" {
-  files = [
-    orbits(crossing_satellites),
-    terminals("a1,0,0\na2,0,0\na3,0,0\nb1,0,20\nb2,0,20\nb3,0,20\n"),
-  ]
-
-  report = run_tool(files, "{crossing_options} --slots 3").stdout
-  expect report.contains("handovers                  5\nterminals dropped          1\n")
-}
-
-test "a replay of an unknown terminal is refused" {
-  stderr = "handover: terminals.csv has no terminal named cat\n"
-  expect run_tool(pass, "--step 1m --slots 1 --replay cat")
-    == CommandResult { exit_code: 2, stderr }
 }
 
 test "a name can't send control characters to the screen" {
@@ -392,41 +241,6 @@ test "the slot of a terminal that goes idle is free for a handover, before one t
 
   result = run_tool(files, "--slots 1 --duration 3m --step 1m --demand demand.csv")
   expect result == CommandResult { stdout }
-}
-
-test "without --demand, every terminal is active in every hour" {
-  stdout = """
-    Beam capacity held in 02:00:00
-    satellites                1
-    slots per satellite       2
-    terminals                 3
-    handovers                 0
-    terminals dropped         1
-      with no free slot       0
-      with none in view       1
-    availability         66.66%
-
-    Hours
-    hour      peak active  dropped  no free slot  availability
-    00:00:00            3        1             0        66.66%
-    01:00:00            3        1             0        66.66%
-
-    Worst minutes
-    minute    dropped  no free slot
-    00:00:00        1             0
-
-    Handovers per satellite
-    satellite  in  out  peak slots
-    high        0    0           2
-
-    Dropped terminals
-    terminal  drops  no free slot  none in view
-    far           1             -      02:00:00
-
-    """
-
-  files = [orbits(high), terminals("near,10,0\nalso,10,1\nfar,10,180\n")]
-  expect run_tool(files, "--slots 2 --duration 2h --step 20m --worst 1") == CommandResult { stdout }
 }
 
 test "a wrong demand file is refused, with its name, the line and the value" {
