@@ -174,3 +174,17 @@ test "if every satellite is lasting, or none is, --min-stay changes nothing" {
   result = run_tool(pass, "{options} --min-stay {each("1s", "1h", "3600s")}")
   expect result.exit_code == 0 and result == run_tool(pass, options)
 }
+
+test "a terminal that took a short-lived satellite is dropped if the lasting one stays full" {
+  stdout = """
+    00:00:00  connected to fast at 66.1°
+    00:03:00  dropped from fast: no free slot
+    00:32:00  still dropped: none in view
+    00:33:00  end of the run
+
+    """
+
+  files = [orbits(fast + slow), terminals("ann,0,0\nbob,0,0\n")]
+  result = run_tool(files, "--slots 1 --duration 33m --step 1m --min-stay 3m --replay bob")
+  expect result == CommandResult { stdout }
+}

@@ -104,3 +104,37 @@ test "a name with nothing but direction marks is refused as blank, wherever it i
   result = replay_with(names)
   expect result.exit_code == 2 and result.stdout == "" and result.stderr.contains("can't be blank")
 }
+
+test "a quoted name can hold a comma and marks, in files with any order of columns" {
+  stdout = """
+    00:00:00  connected to high at 78.2°
+    00:01:00  end of the run
+
+    """
+
+  files = [
+    File {
+      name: "orbits.csv",
+      text: "phase_deg,name,owner,node_deg,inclination_deg,altitude_km\r\n0, high ,us,0,0,35793\r\n",
+    },
+    File {
+      name: "terminals.csv",
+      text: "longitude_deg,latitude_deg,name\r\n\r\n0,10,\"\u{200e} Lee, Ann\"\r\n",
+    },
+  ]
+
+  result = run_tool(files, "--slots 1 --duration 1m --step 10s --replay 'Lee,\u{200f} Ann'")
+  expect result == CommandResult { stdout }
+}
+
+test "the spaces around a name in --replay are part of it" {
+  files = [orbits(high), terminals("ann,10,0\n")]
+  result = run_tool(files, "--slots 1 --replay ' ann'")
+  expect result.exit_code == 2 and result.stdout == "" and result.stderr.contains("terminals.csv")
+}
+
+test "a row of demand whose name is only marks is refused as blank" {
+  files = [orbits(high), terminals("ann,10,0\n"), demand("\u{200e}\u{61c},08:00,09:00\n")]
+  result = run_tool(files, "--slots 1 --demand demand.csv")
+  expect result.exit_code == 2 and result.stdout == "" and result.stderr.contains("blank")
+}

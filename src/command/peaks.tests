@@ -122,3 +122,47 @@ test "there's no warning if some step has as many active terminals as the peak" 
 
   expect run_tool(files, "--slots 2 --step 10m --demand demand.csv") == CommandResult { stdout }
 }
+
+test "a peak in the day's last second is missed by a run with long steps" {
+  stdout = """
+    Beam capacity ran out in 03:30:00
+    Warning: the run missed the peak of demand, 3 active at 23:59:59
+    satellites                1
+    slots per satellite       1
+    terminals                 3
+    handovers                 0
+    terminals dropped         1
+      with no free slot       1
+      with none in view       0
+    availability         51.21%
+
+    Hours
+    hour      peak active  dropped  no free slot  availability
+    00:00:00            2        1             1        50.00%
+    01:00:00            2        1             1        50.00%
+    03:00:00            1        0             0       100.00%
+
+    Worst minutes
+    minute    dropped  no free slot
+    00:00:00        1             1
+    01:40:00        1             1
+
+    Handovers per satellite
+    satellite  in  out  peak slots
+    high        0    0           1
+
+    Dropped terminals
+    terminal  drops  no free slot  none in view
+    night         1      03:20:00             -
+
+    """
+
+  files = [
+    orbits(high),
+    terminals("ship,10,0\nnight,10,0\nblip,10,0\n"),
+    demand("night,23:00,02:00\nblip,23:59:59,00:00\n"),
+  ]
+
+  result = run_tool(files, "--slots 1 --duration 210m --step 100m --demand demand.csv")
+  expect result == CommandResult { stdout }
+}

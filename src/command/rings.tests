@@ -62,3 +62,86 @@ test "when two full satellites change places, only one terminal is dropped" {
   report = run_tool(files, "{crossing_options} --slots 3").stdout
   expect report.contains("handovers                  5\nterminals dropped          1\n")
 }
+
+test "when three full satellites change places, only the first terminal is dropped" {
+  stdout = """
+    Beam capacity ran out in 00:35:00
+    satellites                 3
+    slots per satellite        1
+    terminals                  3
+    handovers                  2
+    terminals dropped          1
+      with no free slot        1
+      with none in view        0
+    availability         100.00%
+
+    Hours
+    hour      peak active  dropped  no free slot  availability
+    00:00:00            3        1             1       100.00%
+
+    Worst minutes
+    minute    dropped  no free slot
+    00:34:00        1             1
+
+    Handovers per satellite
+    satellite  in  out  peak slots
+    x           1    0           1
+    y           1    1           1
+    z           0    1           1
+
+    Dropped terminals
+    terminal  drops  no free slot  none in view
+    ann           1      00:00:00             -
+
+    """
+
+  files = [
+    orbits("x,550,0,0,0\ny,550,0,0,120\nz,550,0,0,-120\n"),
+    terminals("ann,0,0\nbob,0,120\ncat,0,-120\n"),
+  ]
+
+  result = run_tool(files, "--slots 1 --duration 35m --step 34m")
+  expect result == CommandResult { stdout }
+}
+
+test "a terminal waits for a later one's handover, and gets its slot before one that was dropped" {
+  stdout = """
+    Beam capacity ran out in 00:07:00
+    satellites                3
+    slots per satellite       1
+    terminals                 3
+    handovers                 2
+    terminals dropped         1
+      with no free slot       1
+      with none in view       0
+    availability         66.66%
+
+    Hours
+    hour      peak active  dropped  no free slot  availability
+    00:00:00            3        1             1        66.66%
+
+    Worst minutes
+    minute    dropped  no free slot
+    00:00:00        1             1
+    00:06:00        1             1
+
+    Handovers per satellite
+    satellite  in  out  peak slots
+    a           1    1           1
+    b           0    1           1
+    c           1    0           1
+
+    Dropped terminals
+    terminal  drops  no free slot  none in view
+    cat           1      00:07:00             -
+
+    """
+
+  files = [
+    orbits("a,550,0,0,0\nb,550,0,0,20\nc,550,0,0,-20\n"),
+    terminals("bob,0,20\nann,0,0\ncat,0,20\n"),
+  ]
+
+  result = run_tool(files, "--slots 1 --duration 7m --step 6m")
+  expect result == CommandResult { stdout }
+}
