@@ -1,17 +1,13 @@
-import ./helpers { slots_add_up, table_with }
-
-fn request(terminal: Size, leaving: Size?, visible: List<Size>) -> Request {
-  Request { terminal, leaving, visible, needed_since: 0s }
-}
+import ./helpers { asks, slots_add_up, table_with }
 
 test "terminals share a group if a chain of satellites joins them" {
   requests = [
-    request(0, none, [0, 1]),
-    request(1, none, [5]),
-    request(2, 2, [3]),
-    request(3, none, []),
-    request(4, none, [1, 2]),
-    request(5, 6, []),
+    asks(0, leaving: none, sees: [0, 1]),
+    asks(1, leaving: none, sees: [5]),
+    asks(2, leaving: 2, sees: [3]),
+    asks(3, leaving: none, sees: []),
+    asks(4, leaving: none, sees: [1, 2]),
+    asks(5, leaving: 6, sees: []),
   ]
 
   expect independent_groups(requests).map(group => group.map(each => each.terminal))
@@ -32,7 +28,7 @@ fn requests_for(wishes: [Wish]) -> List<Request> {
       if choice is some(satellite) and leaving != satellite { visible.push(satellite) }
     }
 
-    requests.push(request(terminal, leaving, visible))
+    requests.push(asks(terminal, leaving, sees: visible))
   }
 
   requests

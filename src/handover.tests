@@ -1,15 +1,7 @@
 import cores
 import random
-import ./helpers { connected_count, slots_add_up, table_with }
+import ./helpers { asks, connected_count, slots_add_up, table_with }
 import ./model
-
-fn leaver(terminal: Size, from: Size, visible: List<Size>) -> Request {
-  Request { terminal, leaving: from, visible, needed_since: 1m }
-}
-
-fn waiter(terminal: Size, visible: List<Size>, since: Duration = 0s) -> Request {
-  Request { terminal, leaving: none, visible, needed_since: since }
-}
 
 // Settles the requests among four satellites that have one slot each.
 fn outcomes(links: [Size?], requests: [Request]) -> List<(Size, Outcome)> {
@@ -19,36 +11,50 @@ fn outcomes(links: [Size?], requests: [Request]) -> List<(Size, Outcome)> {
 }
 
 test "a terminal moves to the best satellite that has room" {
-  expect outcomes([0, 1], [leaver(0, 0, [1, 3, 2])]) == [(0, :handed_over(0, 3))]
+  expect outcomes([0, 1], [asks(0, leaving: 0, sees: [1, 3, 2])]) == [(0, :handed_over(0, 3))]
 }
 
 test "a terminal waits for another's handover to make room" {
-  expect outcomes([0, 1], [leaver(0, 0, [1]), leaver(1, 1, [2])])
-    == [(1, :handed_over(1, 2)), (0, :handed_over(0, 1))]
+  requests = [asks(0, leaving: 0, sees: [1]), asks(1, leaving: 1, sees: [2])]
+  expect outcomes([0, 1], requests) == [(1, :handed_over(1, 2)), (0, :handed_over(0, 1))]
 }
 
 test "a terminal keeps waiting while a chain of handovers makes room" {
-  expect outcomes([0, 1, 2], [leaver(0, 0, [1]), leaver(1, 1, [2]), leaver(2, 2, [3])])
+  requests = [
+    asks(0, leaving: 0, sees: [1]),
+    asks(1, leaving: 1, sees: [2]),
+    asks(2, leaving: 2, sees: [3]),
+  ]
+
+  expect outcomes([0, 1, 2], requests)
     == [(2, :handed_over(2, 3)), (1, :handed_over(1, 2)), (0, :handed_over(0, 1))]
 }
 
 test "a terminal that sees nothing frees its slot in time for another's handover" {
-  expect outcomes([0, 1], [leaver(0, 0, [1]), leaver(1, 1, [])])
+  requests = [asks(0, leaving: 0, sees: [1]), asks(1, leaving: 1, sees: [])]
+  expect outcomes([0, 1], requests)
     == [(1, :lost(1, :none_in_view)), (0, :handed_over(0, 1)), (1, :refused(:none_in_view))]
 }
 
 test "a terminal is dropped if all that it sees is full" {
-  expect outcomes([0, 1], [leaver(0, 0, [1])])
+  expect outcomes([0, 1], [asks(0, leaving: 0, sees: [1])])
     == [(0, :lost(0, :no_free_slot)), (0, :refused(:no_free_slot))]
 }
 
 test "if two terminals need each other's slots, one is dropped and then connects again" {
-  expect outcomes([0, 1], [leaver(0, 0, [1]), leaver(1, 1, [0])])
+  requests = [asks(0, leaving: 0, sees: [1]), asks(1, leaving: 1, sees: [0])]
+  expect outcomes([0, 1], requests)
     == [(0, :lost(0, :no_free_slot)), (1, :handed_over(1, 0)), (0, :connected(1))]
 }
 
 test "in a ring of three that need each other's slots, only one is dropped" {
-  expect outcomes([0, 1, 2], [leaver(0, 0, [1]), leaver(1, 1, [2]), leaver(2, 2, [0])]) == [
+  requests = [
+    asks(0, leaving: 0, sees: [1]),
+    asks(1, leaving: 1, sees: [2]),
+    asks(2, leaving: 2, sees: [0]),
+  ]
+
+  expect outcomes([0, 1, 2], requests) == [
     (0, :lost(0, :no_free_slot)),
     (2, :handed_over(2, 0)),
     (1, :handed_over(1, 2)),
@@ -57,7 +63,13 @@ test "in a ring of three that need each other's slots, only one is dropped" {
 }
 
 test "a terminal waits for the slot of one that's bound to be dropped, and a newcomer doesn't get it" {
-  expect outcomes([0, 1, 2, none], [leaver(0, 0, [1]), leaver(1, 1, [2]), waiter(3, [1])]) == [
+  requests = [
+    asks(0, leaving: 0, sees: [1], since: 1m),
+    asks(1, leaving: 1, sees: [2], since: 1m),
+    asks(3, leaving: none, sees: [1], since: 0m),
+  ]
+
+  expect outcomes([0, 1, 2, none], requests) == [
     (1, :lost(1, :no_free_slot)),
     (0, :handed_over(0, 1)),
     (3, :refused(:no_free_slot)),
@@ -66,18 +78,26 @@ test "a terminal waits for the slot of one that's bound to be dropped, and a new
 }
 
 test "a handover comes before a new connection" {
-  expect outcomes([none, 0], [waiter(0, [1]), leaver(1, 0, [1])])
-    == [(1, :handed_over(0, 1)), (0, :refused(:no_free_slot))]
+  requests = [
+    asks(0, leaving: none, sees: [1], since: 0m),
+    asks(1, leaving: 0, sees: [1], since: 1m),
+  ]
+
+  expect outcomes([none, 0], requests) == [(1, :handed_over(0, 1)), (0, :refused(:no_free_slot))]
 }
 
 test "the longest wait gets the free slot" {
-  expect outcomes([none, none], [waiter(0, [2], since: 20s), waiter(1, [2], since: 10s)])
-    == [(1, :connected(2)), (0, :refused(:no_free_slot))]
+  requests = [
+    asks(0, leaving: none, sees: [2], since: 20s),
+    asks(1, leaving: none, sees: [2], since: 10s),
+  ]
+
+  expect outcomes([none, none], requests) == [(1, :connected(2)), (0, :refused(:no_free_slot))]
 }
 
 test "of three terminals that race for the last slot, one gets it and the others keep theirs"
     with Beams = table_with([0, 1, 2], satellites: 4, slots: 1) {
-  racers = List.filled_by(3, n => leaver(n, n, [3]))
+  racers = List.filled_by(3, n => asks(n, leaving: n, sees: [3]))
 
   // If a handover could be seen halfway, there would be two connected terminals.
   found = always(
@@ -93,7 +113,12 @@ test "of three terminals that race for the last slot, one gets it and the others
 
 test "a newcomer only gets a terminal's old slot once that terminal has its new one"
     with Beams = table_with([0, none, none], satellites: 2, slots: 1) {
-  racers = [leaver(0, 0, [1]), waiter(1, [0]), waiter(2, [1])]
+  racers = [
+    asks(0, leaving: 0, sees: [1]),
+    asks(1, leaving: none, sees: [0]),
+    asks(2, leaving: none, sees: [1]),
+  ]
+
   always(
     () => slots_add_up(Beams.snapshot()) and Beams.snapshot().links[0] is not none,
     () => {
@@ -107,7 +132,7 @@ test "a newcomer only gets a terminal's old slot once that terminal has its new 
 
 test "of two terminals that race for each other's slots, only one is dropped"
     with Beams = table_with([0, 1], satellites: 2, slots: 1) {
-  racers = [leaver(0, 0, [1]), leaver(1, 1, [0])]
+  racers = [asks(0, leaving: 0, sees: [1]), asks(1, leaving: 1, sees: [0])]
 
   // If a slot could be freed between a terminal's last try and its giving up, both would be.
   always(
@@ -137,7 +162,7 @@ fn crowded_step(seed: u64, slots: Size) -> (List<Size?>, List<Request>) {
     var others = List<Size>.filled_by(5, satellite => satellite).filter(each => link != each)
     rng.shuffle(edit others)
     others.truncate([0, 1, 1, 1, 1, 2, 2, 2][rng.below(8)])
-    requests.push(Request { terminal, leaving: link, visible: others, needed_since: 0s })
+    requests.push(asks(terminal, leaving: link, sees: others))
   }
 
   (links, requests)
@@ -209,7 +234,7 @@ fn packed_step(seed: u64, satellites: Size, slots: Size) -> (List<Size?>, List<R
     var visible = List<Size>.filled_by(reach, ahead => (from + 1 + ahead) % satellites)
     rng.shuffle(edit visible)
     visible.truncate(if rng.below(40) == 0 { 0 } else { 1 + rng.below(3) })
-    requests.push(leaver(terminal, from, visible))
+    requests.push(asks(terminal, leaving: from, sees: visible))
   }
 
   (links, requests)

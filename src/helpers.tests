@@ -2,9 +2,15 @@ import math { pi }
 import random
 import ./beams { LockedTable }
 import ./demand { Window }
+import ./handover { Request }
 import ./simulation { Satellite, Scenario, Seconds, Terminal }
 import ./sky { Orbit, Site }
 import ./slots { SlotTable }
+
+// Returns the request of a terminal that has to leave this satellite, or that has no slot.
+pub fn asks(terminal: Size, leaving: Size?, sees: [Size], since: Duration = 0s) -> Request {
+  Request { terminal, leaving, visible: sees, needed_since: since }
+}
 
 // Returns a table in which each terminal holds a slot on the satellite that's listed for it.
 pub fn table_with(links: [Size?], satellites: Size, slots: Size) -> LockedTable {

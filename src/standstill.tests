@@ -1,8 +1,10 @@
+import ./helpers { asks }
+
 // Each terminal is stuck on a satellite, and sees a list of others.
 fn giving_up(terminals: [(Size, List<Size>)]) -> List<Size> {
   stuck = List.filled_by(terminals.size, terminal => {
-    (leaving, visible) = terminals[terminal]
-    Request { terminal, leaving, visible, needed_since: 0s }
+    (leaving, sees) = terminals[terminal]
+    asks(terminal, leaving, sees)
   })
 
   Waits(stuck, List.filled(stuck.size, true)).who_gives_up().sorted()
