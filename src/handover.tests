@@ -149,8 +149,9 @@ test "of two terminals that race for each other's slots, only one is dropped"
 }
 
 // Returns who holds which slot among five satellites that are nearly full, and the requests of
-// the terminals that need one. Most have to leave their satellite, and see one or two others.
-fn crowded_step(seed: u64, slots: Size) -> (List<Size?>, List<Request>) {
+// the terminals that need one. Most have to leave their satellite, and some have none. Each sees up
+// to two others, chosen at random, so the waits form small rings and chains of any shape.
+fn tangled_step(seed: u64, slots: Size) -> (List<Size?>, List<Request>) {
   var rng = random.new(seed), requests = List<Request>()
   var links = List<Size?>.filled_by(5 * slots, index => {
     if rng.below(10) == 0 { none } else { index % 5 }
@@ -184,7 +185,7 @@ fn satellites_that_would_help(request: Request, others: [Request]) -> Set<Size> 
 // A drop is needless if a slot that the terminal could have used is freed later in the step,
 // unless whoever frees it was held up by the dropped terminal's own slot.
 fn check_no_needless_drop(seed: u64, slots: Size) {
-  (links, requests) = crowded_step(seed, slots)
+  (links, requests) = tangled_step(seed, slots)
   events = with Beams = table_with(links, satellites: 5, slots) { settle(requests) }
   for index, event in events {
     :lost(from, _) = event.outcome else continue
@@ -201,22 +202,26 @@ fn check_no_needless_drop(seed: u64, slots: Size) {
   }
 }
 
-type FewSlots = Int where 1 <= it <= 3
+type OneToThreeSlots = Int where 1 <= it <= 3
 
-test "no terminal is dropped if waiting would have got it a slot" (seed: u64, slots: FewSlots) {
+test "no terminal is dropped if waiting would have got it a slot" (
+  seed: u64,
+  slots: OneToThreeSlots,
+) {
   check_no_needless_drop(seed, slots)
 }
 
-test "no drop is needless in 900 crowded steps" {
+test "no drop is needless in 900 tangled steps" {
   for seed in 0..300 {
     for slots in 1..=3 { check_no_needless_drop(u64(seed), slots) }
   }
 }
 
 // Returns a step in which nearly every slot is taken, and nearly every terminal has to leave for
-// one of the next few satellites in a circle. The terminals are sorted by satellite, either way
-// round, or mixed. So a free slot may be passed on many times in a round, or only once.
-fn packed_step(seed: u64, satellites: Size, slots: Size) -> (List<Size?>, List<Request>) {
+// one of the next few satellites in a circle. Unlike a tangled step, it has only handovers, and the
+// waits all point the same way. The terminals are sorted by satellite, either way round, or mixed.
+// So a free slot may be passed on many times in a round, or only once.
+fn circular_step(seed: u64, satellites: Size, slots: Size) -> (List<Size?>, List<Request>) {
   var rng = random.new(seed), requests = List<Request>()
   var links = List<Size?>.filled_by(satellites * slots, index => index / slots)
   for _ in 0..rng.below(4) { links[rng.below(links.size)] = none }
@@ -256,7 +261,7 @@ fn departures(
 }
 
 fn check_order(seed: u64, satellites: Size, slots: Size) {
-  (links, requests) = packed_step(seed, satellites, slots)
+  (links, requests) = circular_step(seed, satellites, slots)
   var in_view = links.map(link => if link is some(held) { [held] } else { List<Size>() })
   for request in requests { in_view[request.terminal] = request.visible }
 
@@ -266,12 +271,12 @@ fn check_order(seed: u64, satellites: Size, slots: Size) {
 test "terminals move and give up in the order of the model's plain rounds" (
   seed: u64,
   satellites: Satellites,
-  slots: FewSlots,
+  slots: OneToThreeSlots,
 ) {
   check_order(seed, satellites, slots)
 }
 
-test "the order matches the model's in 400 packed steps" {
+test "the order matches the model's in 400 circular steps" {
   set_time_limit(120s)
   for seed in 0..400 {
     check_order(u64(seed), satellites: 2 + seed % 9, slots: 1 + seed % 4)
@@ -287,7 +292,7 @@ test "terminals try only a few times each, however many slots there are" (
   satellites: Satellites,
   slots: ManySlots,
 ) {
-  (links, requests) = packed_step(seed, satellites, slots)
+  (links, requests) = circular_step(seed, satellites, slots)
   with Beams = table_with(links, satellites, slots) { _ = hand_over(requests) }
   expect Beams.move.calls.size <= requests.sum(request => 4 + request.visible.size)
 }

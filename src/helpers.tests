@@ -106,6 +106,22 @@ pub fn varied_world(seed: u64) -> World {
   world
 }
 
+// Gives each terminal up to three windows, whose times come from `draw_time`. About one in eight
+// ends at 24:00.
+pub fn add_windows(
+  edit world: World,
+  edit rng: random.Rng,
+  draw_time: fn(edit random.Rng) -> Duration,
+) {
+  for edit terminal in world.scenario.terminals {
+    for _ in 0..rng.below(4) {
+      from = draw_time(edit rng)
+      until = if rng.below(8) == 0 { 24h } else { draw_time(edit rng) }
+      if from != until { terminal.windows.push(Window { from, until }) }
+    }
+  }
+}
+
 // A varied world in which most terminals come and go. Windows begin and end on a step or between
 // two, and about half run past midnight. Some of these runs last for days.
 pub fn busy_world(seed: u64) -> World {
@@ -117,14 +133,7 @@ pub fn busy_world(seed: u64) -> World {
 
   half_step = (world.scenario.step / 2).round_down(1s)
   choices = min(world.scenario.duration + half_step * 2, 24h) / half_step
-  for edit terminal in world.scenario.terminals {
-    for _ in 0..rng.below(4) {
-      from = half_step * rng.below(choices)
-      until = if rng.below(8) == 0 { 24h } else { half_step * rng.below(choices) }
-      if from != until { terminal.windows.push(Window { from, until }) }
-    }
-  }
-
+  add_windows(edit world, edit rng, (edit source) => half_step * source.below(choices))
   world
 }
 

@@ -1,8 +1,7 @@
 // These tests work out the whole report from who held which slot in the plain model.
 // simulation.tests shows that those are the slots that are really held, in the same worlds.
 import random
-import ./demand { Window }
-import ./helpers { World, all_worlds, random_world }
+import ./helpers { World, add_windows, all_worlds, random_world }
 import ./model { Frame }
 
 fn was_dropped(frames: [Frame], terminal: Size) -> Bool {
@@ -185,14 +184,7 @@ fn world_with_peaks(seed: u64) -> World {
   var world = random_world(seed, terminals: 1 + rng.below(5), slots: rng.below(2), duration)
   world.scenario.step = step
   world.scenario.satellites.truncate(2)
-  for edit terminal in world.scenario.terminals {
-    for _ in 0..rng.below(4) {
-      from = 3h * rng.below(8) + 1s * rng.below(2)
-      until = if rng.below(8) == 0 { 24h } else { 3h * rng.below(8) + 1s * rng.below(2) }
-      if from != until { terminal.windows.push(Window { from, until }) }
-    }
-  }
-
+  add_windows(edit world, edit rng, (edit source) => 3h * source.below(8) + 1s * source.below(2))
   world
 }
 

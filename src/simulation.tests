@@ -114,9 +114,9 @@ fn Auditor.check(edit self, step: Step) {
   }
 }
 
-type FewSlots = Int where 0 <= it <= 5
+type UpToFiveSlots = Int where 0 <= it <= 5
 
-test "every step of a run keeps the spec's rules" (seed: u64, slots: FewSlots) {
+test "every step of a run keeps the spec's rules" (seed: u64, slots: UpToFiveSlots) {
   audit(random_world(seed, terminals: 16, slots, duration: 20m))
 }
 
