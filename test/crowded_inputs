@@ -18,7 +18,17 @@ scattered() {
       for (n = 0; n < N; n++) { lat = 110 * r() - 55; print "t-" n "," lat "," 360 * r() - 180 } }'
 }
 
+east_to_west() {
+  west_to_east "$1" | sort_rows 3,3gr
+}
+
 south_to_north() {
-  scattered 0
-  scattered "$1" | sed 1d | LC_ALL=C sort -t, -k2,2g
+  scattered "$1" | sort_rows 2,2g
+}
+
+# Sorts the CSV on standard input by this key, and keeps its header first.
+sort_rows() {
+  read -r header
+  echo "$header"
+  LC_ALL=C sort -t, -k"$1"
 }

@@ -10,11 +10,6 @@ project=$(dirname "$0")/..
 ring > ring.csv
 export STET_CORES=1
 
-east_to_west() {
-  west_to_east 0
-  west_to_east "$1" | sed 1d | LC_ALL=C sort -t, -k3,3gr
-}
-
 # Prints the processor seconds that a run takes.
 work() {
   ("$PROGRAM" "$@" > report; times) | awk -F'[ms ]' 'NR == 2 { print 60 * $1 + $2 }'
