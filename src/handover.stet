@@ -10,6 +10,9 @@ pub data Request {
   needed_since: Duration,
 }
 
+// The request of a terminal that has to leave a satellite, and that satellite.
+pub data Leaver { request: read Request, from: Size }
+
 // Why a terminal has no slot.
 pub table Cause | description: Str {
   no_free_slot  | "no free slot"
@@ -62,12 +65,14 @@ pub spec fn has_loss(events: [Event], terminal: Int) -> Bool {
   any event in events { event.terminal == terminal and event.outcome is :lost(_, _) }
 }
 
+pub fn Request.as_leaver(self) -> Leaver? { Leaver { request: self, from: try @leaving } }
+
 fn Request.cause(self) -> Cause {
   if @visible.is_empty() { :none_in_view } else { :no_free_slot }
 }
 
 // What becomes of a terminal's old slot if it can't get a new one.
-type Fallback = keep | give_up
+pub type Fallback = keep | give_up
 
 // Moves the terminal to the best visible satellite that has a free slot, and returns that
 // satellite. It's all one step, so nobody sees the terminal between its two slots, and the
@@ -104,7 +109,7 @@ pub fn settle(requests: [Request]) -> List<Event> {
   claim every event in result { answers_one_of(requests, event) }
   claim every request in requests { has_ending(result, request.terminal) }
 
-  var events = hand_over(requests.filter(request => request.leaving is not none))
+  var events = hand_over(requests)
   saved = Set.of(events.filter_map(event => {
     if event.outcome is :handed_over(_, _) { event.terminal } else { none }
   }))
@@ -122,35 +127,38 @@ pub fn settle(requests: [Request]) -> List<Event> {
   events
 }
 
-// Takes each of these terminals off its satellite. One terminal's move can make room for another,
-// so nobody gives up until a whole round has moved nobody, and then only those that have to.
-fn hand_over(leavers: [Request]) -> List<Event> {
-  claim before Beams.move(terminal, satellites) { was_asked(leavers, terminal, satellites) }
+// Takes each of these terminals that has a slot off its satellite. One terminal's move can make
+// room for another, so nobody gives up until a whole round has moved nobody, and then only those
+// that have to.
+fn hand_over(requests: [Request]) -> List<Event> {
+  claim before Beams.move(terminal, satellites) { was_asked(requests, terminal, satellites) }
   claim every event in result { is_borne_out(event) }
   claim every Beams.release(terminal) returned _ { has_loss(result, terminal) }
-  claim every event in result { answers_one_of(leavers, event) }
+  claim every event in result { answers_one_of(requests, event) }
 
   // Unless it's crowded, the first round is the only one.
-  var events = List<Event>(), stuck = List<Request>()
-  for request in leavers {
-    invariant every each in stuck { leavers.has(each) }
-    invariant every event in events { answers_one_of(leavers, event) }
+  var events = List<Event>(), stuck = List<Leaver>()
+  for request in requests {
+    invariant every each in stuck { requests.has(each.request) }
+    invariant every event in events { answers_one_of(requests, event) }
 
-    match try_to_leave(request, :keep) {
-      some(outcome) => events.push(Event { terminal: request.terminal, outcome })
-      none => stuck.push(request)
+    leaver = request.as_leaver() else continue
+
+    // With no satellite in view there's nothing to wait for, and others may need the slot.
+    fallback: Fallback = if request.visible.is_empty() { :give_up } else { :keep }
+    match try_to_leave(leaver, fallback) {
+      some(event) => events.push(event)
+      none => stuck.push(leaver)
     }
   }
 
-  var turns = Rounds(stuck)
-  while turns.next_turn() is some(turn) {
-    request = stuck[turn.place]
-    fallback: Fallback = if turn.has_to_give_up { :give_up } else { :keep }
-    if try_to_leave(request, fallback) is some(outcome) {
-      events.push(Event { terminal: request.terminal, outcome })
-      turns.record_departure(turn.place)
+  var rounds = Rounds(stuck)
+  while rounds.next_turn() is some(turn) {
+    if try_to_leave(stuck[turn.place], turn.fallback) is some(event) {
+      events.push(event)
+      rounds.record_departure(turn.place)
     } else {
-      turns.record_stay(turn.place)
+      rounds.record_stay(turn.place)
     }
   }
 
@@ -158,11 +166,12 @@ fn hand_over(leavers: [Request]) -> List<Event> {
 }
 
 // Returns none if the terminal keeps its old slot for now.
-fn try_to_leave(request: Request, fallback: Fallback) -> Outcome? {
-  from = request.leaving else panic("only a terminal with a slot can leave it")
+fn try_to_leave(leaver: Leaver, fallback: Fallback) -> Event? {
+  outcome: Outcome = match (claim_slot(leaver.request, fallback), fallback) {
+    (some(to), _) => :handed_over(leaver.from, to)
+    (none, :give_up) => :lost(leaver.from, leaver.request.cause())
+    (none, :keep) => return none
+  }
 
-  // With no satellite in view there's nothing to wait for, and others may need the slot.
-  if_stuck = if request.visible.is_empty() { Fallback.give_up } else { fallback }
-  if claim_slot(request, if_stuck) is some(to) { return :handed_over(from, to) }
-  if if_stuck is :give_up { :lost(from, request.cause()) } else { none }
+  Event { terminal: leaver.request.terminal, outcome }
 }

@@ -5,11 +5,11 @@
 // Those would change nothing. Terminals are known here by their places in that order.
 import bitset { BitSet }
 import sorted { SortedSet }
-import ./handover { Request }
+import ./handover { Fallback, Leaver }
 import ./standstill { Waits }
 
 pub type Rounds {
-  leavers: [Request],
+  leavers: [Leaver],
   is_stuck: List<Bool>,
   stuck_count: Size,
   lines: Map<Size, Line>,            // For each satellite that a leaver sees.
@@ -20,7 +20,7 @@ pub type Rounds {
   waits: Waits? = none,  // Made at the first standstill, since few terminals may be left by then.
 }
 
-pub data Turn { place: Size, has_to_give_up: Bool }
+pub data Turn { place: Size, fallback: Fallback }
 
 // The terminals that see a satellite, in order.
 type Line {
@@ -29,11 +29,11 @@ type Line {
 }
 
 // In the first of these rounds, everybody has a turn.
-pub fn Rounds.new(leavers: [Request]) -> Rounds {
+pub fn Rounds.new(leavers: [Leaver]) -> Rounds {
   var lines = Map<Size, Line>(), due = SortedSet<Size>()
-  for place, request in leavers {
+  for place, leaver in leavers {
     _ = due.add(place)
-    for satellite in request.visible {
+    for satellite in leaver.request.visible {
       edit line = lines.get_or_insert_by(satellite, () => Line {})
       line.remaining.add(line.places.size)
       line.places.push(place)
@@ -58,7 +58,7 @@ pub fn Rounds.next_turn(edit self) -> Turn? {
     @due.iter().at_least(@next_place).first() else @due.first() else panic("somebody gives up")
   _ = @due.remove(place)
   @next_place = place + 1
-  Turn { place, has_to_give_up: @giving_up.has(place) }
+  Turn { place, fallback: if @giving_up.has(place) { :give_up } else { :keep } }
 }
 
 // A whole round would move nobody, so this begins one in which some give up.
@@ -73,19 +73,19 @@ fn Rounds.break_standstill(edit self) {
 
 // Records that the terminal found all its satellites full, and kept its slot.
 pub fn Rounds.record_stay(edit self, place: Size) {
-  for satellite in @leavers[place].visible { @may_have_room.remove(satellite) }
+  for satellite in @leavers[place].request.visible { @may_have_room.remove(satellite) }
 }
 
 // Records that the terminal has moved or given up. Its slot goes on offer, and any other offer
 // that it had passes down the line.
 pub fn Rounds.record_departure(edit self, place: Size) {
-  request = @leavers[place]
+  leaver = @leavers[place]
   @is_stuck[place] = false
   @stuck_count -= 1
   if edit @waits is some(waits) { waits.remove(place) }
 
-  if request.leaving is some(freed) { @offer(freed) }
-  for satellite in request.visible {
+  @offer(leaver.from)
+  for satellite in leaver.request.visible {
     if @may_have_room.has(satellite) { @offer(satellite) }
   }
 }

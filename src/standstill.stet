@@ -4,7 +4,7 @@
 // Rings are therefore found among satellites, from counts that are updated as terminals leave.
 import bitset { BitSet }
 import sorted { SortedSet }
-import ./handover { Request }
+import ./handover { Leaver }
 
 // Who waits for whom. Terminals are known by their places in the order of turns.
 pub type Waits {
@@ -32,11 +32,11 @@ type Waiter {
   hosts_awaited: Int,  // How many of those lead to a host that still has stuck terminals.
 }
 
-pub fn Waits.new(leavers: [Request], is_stuck: [Bool]) -> Waits {
+pub fn Waits.new(leavers: [Leaver], is_stuck: [Bool]) -> Waits {
   var hosts = List<Host>(), host_of = List<Size?>()
-  for place, request in leavers {
+  for place, leaver in leavers {
     if not is_stuck[place] { continue }
-    satellite = request.leaving else panic("only a terminal with a slot can be stuck")
+    satellite = leaver.from
     host_of.grow_to(satellite + 1, none)
     host = host_of[satellite] else hosts.size
     host_of[satellite] = host
@@ -51,11 +51,11 @@ pub fn Waits.new(leavers: [Request], is_stuck: [Bool]) -> Waits {
   waits
 }
 
-fn Waits.add_waiters(edit self, host: Size, leavers: [Request], host_of: [Size?]) {
+fn Waits.add_waiters(edit self, host: Size, leavers: [Leaver], host_of: [Size?]) {
   var link_to = Map<Size, Size>()
   for place in @hosts[host].stuck.keys() {
     var links = List<Size>()
-    for satellite in leavers[place].visible {
+    for satellite in leavers[place].request.visible {
       some(some(seen)) = host_of.get(satellite) else continue
       link = copy link_to.get_or_insert(seen, link_to.size)
       @hosts[host].links.grow_to(link + 1, Link { to: seen })

@@ -2,11 +2,12 @@ import ./helpers { asks }
 
 // Each terminal is stuck on a satellite, and sees a list of others.
 fn giving_up(terminals: [(Size, List<Size>)]) -> List<Size> {
-  stuck = List.filled_by(terminals.size, terminal => {
+  requests = List.filled_by(terminals.size, terminal => {
     (leaving, sees) = terminals[terminal]
     asks(terminal, leaving, sees)
   })
 
+  stuck = requests.filter_map(request => request.as_leaver())
   Waits(stuck, List.filled(stuck.size, true)).who_gives_up().sorted()
 }
 
