@@ -4,97 +4,122 @@
 // Rings are therefore found among satellites, from counts that are updated as terminals leave.
 import bitset { BitSet }
 import sorted { SortedSet }
-import ./handover { Leaver }
+import ./stuck { Stuck }
 
-// Who waits for whom. Terminals are known by their places in the order of turns.
+// Who waits for whom. Terminals are known by their places, as in Stuck. A host is a satellite on
+// which somebody was stuck at the first standstill. Hosts are known by their indexes in `hosts`,
+// and not by their satellites' numbers, which keeps the sets of them small.
+//
+// Call `remove` for each terminal that's removed from Stuck. The hosts' residents are then always
+// just those that are still stuck, and the other sets and counts here follow from the residents.
 pub type Waits {
-  hosts: List<Host>,
-  awaited: BitSet,              // The hosts that still have stuck terminals.
-  waiters: List<Waiter?>,       // For each terminal, while it's stuck.
-  hopeless: Set<Size> = Set(),  // The terminals that wait for nobody.
+  host_of: List<Size?> = [],  // For each satellite, up to the last that's a host.
+  hosts: List<Host> = [],
+  awaited: BitSet = BitSet(),   // The hosts that still have residents.
+  hopeless: Set<Size> = Set(),  // The residents that see no such host, and so wait for nobody.
+  views: List<View>,            // By place. A terminal that isn't a resident has an empty one.
 }
 
-// A satellite that terminals are stuck on. It's known by its position in the list of hosts.
 type Host {
-  stuck: SortedSet<Size> = SortedSet(),
-  links: List<Link> = [],        // One for each host that those terminals saw at first.
-  watchers: List<Size> = [],     // The terminals that saw this one.
-  sees: BitSet = BitSet(),       // Where its links lead, if they still count anyone.
-  seen_from: BitSet = BitSet(),  // The hosts with such a link to this one.
+  residents: SortedSet<Size> = SortedSet(),  // The terminals that are still stuck on it.
+  watchers: List<Size> = [],                 // The terminals that see it, even if they have left.
+  sightlines: List<Sightline> = [],          // One to each host that a resident saw at first.
+  sees: BitSet = BitSet(),                   // The hosts that a resident still sees.
+  seen_from: BitSet = BitSet(),              // The hosts that have this one in their `sees`.
 }
 
-// How many of a host's stuck terminals see another host.
-type Link { to: Size, waiters: Int = 0 }
+// How many of a host's residents see another host.
+type Sightline { to: Size, resident_count: Int = 0 }
 
-type Waiter {
-  host: Size,
-  links: List<Size>,   // The positions of its host's links that count it.
-  hosts_awaited: Int,  // How many of those lead to a host that still has stuck terminals.
+// The hosts that one terminal sees.
+type View {
+  sightline_indexes: List<Size> = [],  // Into its own host's `sightlines`. A Map would be slower.
+  awaited_count: Int = 0,              // How many of those hosts still have residents.
 }
 
-pub fn Waits.new(leavers: [Leaver], is_stuck: [Bool]) -> Waits {
-  var hosts = List<Host>(), host_of = List<Size?>()
-  for place, leaver in leavers {
-    if not is_stuck[place] { continue }
-    satellite = leaver.from
-    host_of.grow_to(satellite + 1, none)
-    host = host_of[satellite] else hosts.size
-    host_of[satellite] = host
-    hosts.grow_to(host + 1, Host {})
-    _ = hosts[host].stuck.add(place)
+pub fn Waits.new(stuck: Stuck) -> Waits {
+  var waits = Waits { views: List.filled(stuck.leavers.size, View {}) }
+  for place, leaver in stuck.leavers {
+    if not stuck.has(place) { continue }
+    host = waits.find_host(leaver.from) else waits.add_host(leaver.from)
+    _ = waits.hosts[host].residents.add(place)
   }
 
-  awaited = BitSet().complement(below: hosts.size)
-  var waits = Waits { hosts, awaited, waiters: List<Waiter?>.filled(leavers.size, none) }
-  for host in 0..waits.hosts.size { waits.add_waiters(host, leavers, host_of) }
+  // Only now is it clear which of the satellites that a terminal sees are hosts.
+  for host in 0..waits.hosts.size { waits.add_sightlines(host, stuck) }
 
   waits
 }
 
-fn Waits.add_waiters(edit self, host: Size, leavers: [Leaver], host_of: [Size?]) {
-  var link_to = Map<Size, Size>()
-  for place in @hosts[host].stuck.keys() {
-    var links = List<Size>()
-    for satellite in leavers[place].request.visible {
-      some(some(seen)) = host_of.get(satellite) else continue
-      link = copy link_to.get_or_insert(seen, link_to.size)
-      @hosts[host].links.grow_to(link + 1, Link { to: seen })
-      @hosts[host].links[link].waiters += 1
+fn Waits.find_host(self, satellite: Size) -> Size? { try @host_of.get(satellite) }
+
+fn Waits.home_of(self, resident: Size, stuck: Stuck) -> Size {
+  @find_host(stuck.leavers[resident].from) else panic("a resident's satellite is a host")
+}
+
+fn Waits.add_host(edit self, satellite: Size) -> Size {
+  host = @hosts.size
+  @hosts.push(Host {})
+  @awaited.add(host)
+
+  // The number of satellites isn't known here, so the table grows until it has room for this one.
+  @host_of.grow_to(satellite + 1, none)
+  @host_of[satellite] = host
+  host
+}
+
+// Records which hosts this one's residents see.
+fn Waits.add_sightlines(edit self, host: Size, stuck: Stuck) {
+  var index_of = Map<Size, Size>()
+  for place in @hosts[host].residents.keys() {
+    var sightline_indexes = List<Size>()
+    for satellite in stuck.leavers[place].request.visible {
+      seen = @find_host(satellite) else continue
+      index = copy index_of.get_or_insert_by(seen, () => @add_sightline(host, to: seen))
+      @hosts[host].sightlines[index].resident_count += 1
       @hosts[seen].watchers.push(place)
-      links.push(link)
+      sightline_indexes.push(index)
     }
 
-    if links.is_empty() { @hopeless.add(place) }
-    @waiters[place] = Waiter { host, hosts_awaited: links.size, links }
-  }
-
-  for seen, _ in link_to {
-    @hosts[host].sees.add(seen)
-    @hosts[seen].seen_from.add(host)
+    if sightline_indexes.is_empty() { @hopeless.add(place) }
+    @views[place] = View { awaited_count: sightline_indexes.size, sightline_indexes }
   }
 }
 
+// Returns the new sightline's index.
+fn Waits.add_sightline(edit self, host: Size, to: Size) -> Size {
+  index = @hosts[host].sightlines.size
+  @hosts[host].sightlines.push(Sightline { to })
+  @hosts[host].sees.add(to)
+  @hosts[to].seen_from.add(host)
+  index
+}
+
 // Records that the terminal has left its satellite.
-pub fn Waits.remove(edit self, place: Size) {
-  waiter = @waiters[place].take() else panic("a terminal only leaves once")
+pub fn Waits.remove(edit self, place: Size, stuck: Stuck) {
+  host = @home_of(place, stuck)
+  _ = @hosts[host].residents.remove(place)
   @hopeless.swap_remove(place)
-  for position in waiter.links {
-    edit link = @hosts[waiter.host].links[position]
-    link.waiters -= 1
-    if link.waiters > 0 { continue }
-    seen = link.to
-    @hosts[waiter.host].sees.remove(seen)
-    @hosts[seen].seen_from.remove(waiter.host)
+  view = replace(edit @views[place], View {})
+  for index in view.sightline_indexes {
+    edit sightline = @hosts[host].sightlines[index]
+    sightline.resident_count -= 1
+    if sightline.resident_count > 0 { continue }
+    seen = sightline.to
+    @hosts[host].sees.remove(seen)
+    @hosts[seen].seen_from.remove(host)
   }
 
-  edit host = @hosts[waiter.host]
-  _ = host.stuck.remove(place)
-  if not host.stuck.is_empty() { return }
-  @awaited.remove(waiter.host)
-  for other in host.watchers {
-    edit watcher = @waiters[other] else continue
-    watcher.hosts_awaited -= 1
-    if watcher.hosts_awaited == 0 { @hopeless.add(other) }
+  if @hosts[host].residents.is_empty() { @stop_waiting_for(host, stuck) }
+}
+
+// The host's last resident has left, so no more slots will come free there.
+fn Waits.stop_waiting_for(edit self, host: Size, stuck: Stuck) {
+  @awaited.remove(host)
+  for watcher in @hosts[host].watchers {
+    if not stuck.has(watcher) { continue }
+    @views[watcher].awaited_count -= 1
+    if @views[watcher].awaited_count == 0 { @hopeless.add(watcher) }
   }
 }
 
@@ -103,11 +128,11 @@ pub fn Waits.remove(edit self, place: Size) {
 // A terminal waits for the others that are stuck on a satellite that it sees. If there are none,
 // no slot will come free for it. If some wait only for each other, one of them has to let go, and
 // that's the first. Everyone else holds on, since the slots that those free may make room.
-pub fn Waits.who_gives_up(self) -> List<Size> {
+pub fn Waits.who_gives_up(self, stuck: Stuck) -> List<Size> {
   var giving_up = @hopeless.keys(), undecided = copy @awaited
 
   // A slot is about to come free on these hosts, so those that wait for them hold on.
-  with_hopeless = giving_up.filter_map(place => @waiters[place]?.host)
+  with_hopeless = giving_up.map(place => @home_of(place, stuck))
   undecided.remove_all(@reach(with_hopeless, within: undecided, :backward))
 
   // Each pass decides a host and all that wait for it. It waits for none that were decided earlier,
@@ -117,8 +142,8 @@ pub fn Waits.who_gives_up(self) -> List<Size> {
     undecided.remove_all(waiting)
     ring = @reach([start], within: waiting, :forward).list()
     if ring.any(host => @hosts[host].sees.has_any(undecided)) { continue }
-    firsts = ring.filter_map(host => @hosts[host].stuck.first())
-    giving_up.push(firsts.min() else panic("an awaited host has a stuck terminal"))
+    firsts = ring.filter_map(host => @hosts[host].residents.first())
+    giving_up.push(firsts.min() else panic("an awaited host has a resident"))
   }
 
   giving_up
@@ -127,7 +152,7 @@ pub fn Waits.who_gives_up(self) -> List<Size> {
 // Forward is from those that wait to those that they wait for.
 type Direction = forward | backward
 
-// Returns these hosts, and all that a chain of links leads to without leaving `within`.
+// Returns these hosts, and all that a chain of sightlines leads to without leaving `within`.
 fn Waits.reach(self, starts: [Size], within: BitSet, direction: Direction) -> BitSet {
   var reached = BitSet(), newest = BitSet.of(starts)
   while not newest.is_empty() {
