@@ -48,25 +48,17 @@ fn empty_table(scenario: Scenario) -> LockedTable {
 }
 
 fn run_steps(scenario: Scenario, observe: fn(Step)) {
-  var dropped_at = List<Duration>.filled(scenario.terminals.size, 0s), time = 0s
+  var needed_since = List<Duration>.filled(scenario.terminals.size, 0s), time = 0s
   while time < scenario.duration {
-    step = run_step(scenario, time, dropped_at)
-    for event in step.events {
-      if event.outcome is :lost(_, _) { dropped_at[event.terminal] = time }
-    }
-
-    for terminal, status in step.statuses {
-      if status is :newly_active { dropped_at[terminal] = time }
-    }
-
+    step = run_step(scenario, time, edit needed_since)
     observe(step)
     time += step.length
   }
 }
 
-// Lets every terminal that needs a slot at this time try for one. `dropped_at` says when each last
-// lost its slot or became active.
-fn run_step(scenario: Scenario, time: Duration, dropped_at: [Duration]) -> Step {
+// Lets every terminal that needs a slot at this time try for one. `needed_since` carries each
+// terminal's place in the queue from one step to the next.
+fn run_step(scenario: Scenario, time: Duration, edit needed_since: [Duration]) -> Step {
   require time >= 0s
   claim result.time == time
   claim result.statuses.size == scenario.terminals.size
@@ -145,11 +137,16 @@ fn run_step(scenario: Scenario, time: Duration, dropped_at: [Duration]) -> Step 
 
   idle_events = release_idle(statuses, links)
   prove every event in idle_events { not scenario.is_active(event.terminal, time) }
+  restart_waits(edit needed_since, statuses, links, time)
   decisions = parallel.filled_by(scenario.terminals.size, terminal => {
     if not statuses[terminal].is_active { return none }
-    is_waiting = statuses[terminal] is :still_active and links[terminal] is none
-    needed_since = if is_waiting { dropped_at[terminal] } else { time }
-    decide(sky, terminal, scenario.terminals[terminal].site, links[terminal], needed_since)
+    decide(
+      sky,
+      terminal,
+      scenario.terminals[terminal].site,
+      links[terminal],
+      needed_since[terminal],
+    )
   })
 
   requests = decisions.filter_map(decision => decision)
@@ -160,6 +157,20 @@ fn run_step(scenario: Scenario, time: Duration, dropped_at: [Duration]) -> Step 
   events = idle_events + settled
   length = min(scenario.step, scenario.duration - time)
   Step { time, length, sky, statuses, events, occupied: Beams.snapshot().occupied }
+}
+
+// Settles how long each terminal has waited. One that ended the last step dropped, and is still
+// active, keeps its time. Any other that needs a slot in this step has only needed it from now.
+fn restart_waits(
+  edit needed_since: [Duration],
+  statuses: [Status],
+  links: [Size?],
+  time: Duration,
+) {
+  for terminal, status in statuses {
+    is_still_dropped = status is :still_active and links[terminal] is none
+    if not is_still_dropped { needed_since[terminal] = time }
+  }
 }
 
 // Frees the slots of the terminals that have just gone idle.
