@@ -122,41 +122,44 @@ fn run_step(scenario: Scenario, time: Duration, edit needed_since: [Duration]) -
     }
   }
 
-  orbits = scenario.satellites.map(satellite => satellite.orbit)
-  sky = Sky(orbits, time, scenario.min_elevation_deg, scenario.min_stay)
-  statuses =
-    parallel.filled_by(scenario.terminals.size, terminal => scenario.status(terminal, time))
+  sky = scenario.sky(time)
+  statuses = scenario.statuses(time)
   links = Beams.snapshot().links
-  prove every terminal, status in statuses {
-    status.is_active == scenario.is_active(terminal, time)
-  }
-
-  prove every terminal, status in statuses {
-    if scenario.goes_idle(terminal, time) { status is :newly_idle }
-  }
+  restart_waits(edit needed_since, statuses, links, time)
 
   idle_events = release_idle(statuses, links)
-  prove every event in idle_events { not scenario.is_active(event.terminal, time) }
-  restart_waits(edit needed_since, statuses, links, time)
-  decisions = parallel.filled_by(scenario.terminals.size, terminal => {
-    if not statuses[terminal].is_active { return none }
-    decide(
-      sky,
-      terminal,
-      scenario.terminals[terminal].site,
-      links[terminal],
-      needed_since[terminal],
-    )
-  })
+  requests = gather_requests(scenario.terminals, sky, statuses, links, needed_since)
+  events = idle_events + groups.settle_in_parallel(requests)
 
-  requests = decisions.filter_map(decision => decision)
-  prove every request in requests { scenario.is_active(request.terminal, time) }
-  settled = groups.settle_in_parallel(requests)
-  prove every event in settled { event.outcome is not :went_idle(_) }
-  prove every event in settled { scenario.is_active(event.terminal, time) }
-  events = idle_events + settled
   length = min(scenario.step, scenario.duration - time)
   Step { time, length, sky, statuses, events, occupied: Beams.snapshot().occupied }
+}
+
+fn Scenario.sky(self, time: Duration) -> Sky {
+  claim every terminal, each in @terminals {
+    every satellite in 0..@satellites.size {
+      result.is_visible(each.site, satellite) == @is_in_view(terminal, satellite, time)
+    }
+  }
+
+  Sky(@satellites.map(satellite => satellite.orbit), time, @min_elevation_deg, @min_stay)
+}
+
+// Returns each terminal's status at this time.
+fn Scenario.statuses(self, time: Duration) -> List<Status> {
+  require time >= 0s
+  claim result.size == @terminals.size
+  claim every terminal, status in result {
+    status == @status(terminal, time)
+      and status.is_active == @is_active(terminal, time)
+      and if @goes_idle(terminal, time) { status is :newly_idle }
+  }
+
+  parallel.filled_by(@terminals.size, terminal => @status(terminal, time))
+}
+
+fn Scenario.status(self, terminal: Size, time: Duration) -> Status {
+  demand.status(@terminals[terminal].windows, time, @step)
 }
 
 // Settles how long each terminal has waited. One that ended the last step dropped, and is still
@@ -200,14 +203,46 @@ fn release_idle(statuses: [Status], links: [Size?]) -> List<Event> {
   events
 }
 
+// Returns a request for each active terminal that needs a slot, in the file's order.
+fn gather_requests(
+  terminals: [Terminal],
+  sky: Sky,
+  statuses: [Status],
+  links: [Size?],
+  needed_since: [Duration],
+) -> List<Request> {
+  claim every request in result {
+    request.terminal < terminals.size
+      and request.terminal < statuses.size
+      and statuses[request.terminal].is_active
+      and sky.has_no_other_visible(terminals[request.terminal].site, request.visible)
+  }
+
+  decisions = parallel.filled_by(terminals.size, terminal => {
+    if not statuses[terminal].is_active { return none }
+    decide(sky, terminal, terminals[terminal].site, links[terminal], needed_since[terminal])
+  })
+
+  decisions.filter_map(decision => decision)
+}
+
+// Returns the terminal's request for a slot, or none if it can stay where it is.
+fn decide(sky: Sky, terminal: Size, site: Site, link: Size?, needed_since: Duration) -> Request? {
+  claim (result is none) == (link is some(current) and sky.is_visible(site, current))
+  claim if result is some(request) {
+    request.terminal == terminal
+      and sky.has_no_other_visible(site, request.visible)
+      and every satellite in request.visible { sky.is_visible(site, satellite) }
+  }
+
+  if link is some(satellite) and sky.is_visible(site, satellite) { return none }
+  Request { terminal, leaving: link, visible: sky.visible_from(site), needed_since }
+}
+
 spec fn has_gone_idle(events: [Event], terminal: Int) -> Bool {
   any event in events {
     event.terminal == terminal and event.outcome is :went_idle(_)
   }
-}
-
-fn Scenario.status(self, terminal: Size, time: Duration) -> Status {
-  demand.status(@terminals[terminal].windows, time, @step)
 }
 
 spec fn Scenario.is_active(self, terminal: Int, time: Duration) -> Bool {
@@ -278,16 +313,4 @@ spec fn Scenario.can_stay(self, table: SlotTable, terminal: Int, time: Duration)
   0 <= terminal < table.links.size
     and table.links[terminal] is some(satellite)
     and @is_in_view(terminal, satellite, time)
-}
-
-// Returns the terminal's request for a slot, or none if it can stay where it is.
-fn decide(sky: Sky, terminal: Size, site: Site, link: Size?, needed_since: Duration) -> Request? {
-  claim (result is none) == (link is some(current) and sky.is_visible(site, current))
-  claim if result is some(request) {
-    request.terminal == terminal
-      and every satellite in request.visible { sky.is_visible(site, satellite) }
-  }
-
-  if link is some(satellite) and sky.is_visible(site, satellite) { return none }
-  Request { terminal, leaving: link, visible: sky.visible_from(site), needed_since }
 }

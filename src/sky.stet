@@ -146,6 +146,13 @@ pub fn Sky.is_lasting(self, site: Site, satellite: Size) -> Bool {
   site.elevation_deg(later[satellite]) > @min_elevation_deg
 }
 
+// Whether these satellites include all that are visible from the site.
+pub spec fn Sky.has_no_other_visible(self, site: Site, satellites: [Size]) -> Bool {
+  every satellite in 0..@positions.size {
+    if @is_visible(site, satellite) { satellites.has(satellite) }
+  }
+}
+
 // Returns the visible satellites, best first. Lasting ones come before short-lived ones. Then one
 // that's rising comes before one that's setting, since it should stay up for longer, and after that
 // the higher one is better, and then the earlier.
