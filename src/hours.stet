@@ -1,6 +1,6 @@
 // Adds up demand, drops and availability for each hour of a run.
 import ./handover { Event }
-import ./tally { DroppedTerminals }
+import ./periods { Periods }
 
 // How long terminals were active, and connected, added up over all of them. A long run with many
 // terminals has more of those seconds than a Duration can hold.
@@ -27,23 +27,13 @@ pub fn Usage.availability(self) -> Int? {
   Int(@connected_seconds * 10_000 / @active_seconds)
 }
 
-pub data Hour {
-  start: Duration,
-  peak_active: Size = 0,
-  dropped: Size = 0,
-  no_free_slot: Size = 0,
-  usage: Usage = Usage {},
-}
+// What an hour has besides its drops.
+pub data HourTotals { peak_active: Size = 0, usage: Usage = Usage {} }
 
 pub type Hours {
-  pub readonly list: List<Hour> = [],  // Only those in which a step began.
+  pub readonly periods: Periods<HourTotals> = Periods(),  // Only the hours in which a step began.
   pub readonly whole_run: Usage = Usage {},
-  in_last_hour: DroppedTerminals = DroppedTerminals(),
 }
-  claim if @list.last() is some(hour) {
-    hour.dropped == @in_last_hour.for_any_cause.size
-      and hour.no_free_slot == @in_last_hour.with_no_free_slot.size
-  }
 
 pub fn Hours.new() -> Hours { Hours {} }
 
@@ -57,38 +47,32 @@ pub fn Hours.add_step(
   connected: Size,
 ) {
   // Every drop is counted in this step's hour, and no other hour changes.
-  claim @list.last()?.start == time.round_down(1h)
+  claim @periods.list.last()?.start == time.round_down(1h)
   claim every event in events {
     if event.outcome is :lost(_, cause) | :refused(cause) {
-      @in_last_hour.has(event.terminal, cause)
+      @periods.has_counted(event.terminal, cause, time.round_down(1h))
     }
   }
 
-  claim every index, hour in old @list {
-    index < @list.size
+  claim every index, hour in old @periods.list {
+    index < @periods.list.size
       and if hour.start == time.round_down(1h) {
-        @list[index].dropped >= hour.dropped and @list[index].no_free_slot >= hour.no_free_slot
+        @periods.list[index].dropped >= hour.dropped
+          and @periods.list[index].no_free_slot >= hour.no_free_slot
       } else {
-        @list[index] == hour
+        @periods.list[index] == hour
       }
   }
 
-  start = time.round_down(1h)
-  if @list.last()?.start != start {
-    @list.push(Hour { start })
-    @in_last_hour = DroppedTerminals()
-  }
-
+  @periods.enter(time.round_down(1h), HourTotals {})
   for event in events {
     if event.outcome is :lost(_, cause) | :refused(cause) {
-      @in_last_hour.add(event.terminal, cause)
+      @periods.count_drop(event.terminal, cause)
     }
   }
 
-  edit hour = @list[@list.size - 1]
-  hour.peak_active = max(hour.peak_active, active)
-  hour.dropped = @in_last_hour.for_any_cause.size
-  hour.no_free_slot = @in_last_hour.with_no_free_slot.size
-  hour.usage.add(length, active, connected)
+  edit totals = @periods.last_totals()
+  totals.peak_active = max(totals.peak_active, active)
+  totals.usage.add(length, active, connected)
   @whole_run.add(length, active, connected)
 }

@@ -20,7 +20,7 @@ test "a step belongs wholly to the hour in which it begins, and an hour with no 
   hours.add_step(100m, 100m, [], active: 0, connected: 0)
   hours.add_step(200m, 10m, [refusal(0, :none_in_view)], active: 4, connected: 3)
 
-  expect hours.list.map(hour => (hour.start, hour.usage.availability()))
+  expect hours.periods.list.map(hour => (hour.start, hour.totals.usage.availability()))
     == [(0h, 10_000), (1h, none), (3h, 7500)]
   expect hours.whole_run == Usage { active_seconds: 240 * 60, connected_seconds: 230 * 60 }
 }
@@ -31,7 +31,7 @@ test "an hour counts each dropped terminal once, and the most that were active a
   hours.add_step(30m, 30m, [refusal(0, :no_free_slot)], 2, connected: 1)
   hours.add_step(60m, 30m, [refusal(0, :none_in_view)], 1, connected: 0)
 
-  expect hours.list.map(hour => (hour.peak_active, hour.dropped, hour.no_free_slot))
+  expect hours.periods.list.map(hour => (hour.totals.peak_active, hour.dropped, hour.no_free_slot))
     == [(3, 2, 1), (1, 1, 0)]
 }
 

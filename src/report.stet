@@ -52,19 +52,19 @@ fn missed_peak_warning(scenario: Scenario, hours: Hours) -> Text {
   for terminal in scenario.terminals { day.add_terminal(terminal.windows) }
 
   peak = day.peak()
-  if hours.list.any(hour => hour.peak_active >= peak.active) { return "" }
+  if hours.periods.list.any(hour => hour.totals.peak_active >= peak.active) { return "" }
   "Warning: the run missed the peak of demand, {peak.active} active at {clock_time(peak.time)}\n"
 }
 
 fn hours_section(hours: Hours) -> Text {
   var rows = List<List<Text>>()
-  for hour in hours.list {
+  for hour in hours.periods.list {
     rows.push([
       clock_time(hour.start),
-      "{hour.peak_active}",
+      "{hour.totals.peak_active}",
       "{hour.dropped}",
       "{hour.no_free_slot}",
-      availability_cell(hour.usage),
+      availability_cell(hour.totals.usage),
     ])
   }
 

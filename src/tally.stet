@@ -1,6 +1,7 @@
 // Adds up a run's events, by satellite, by terminal and by minute.
 import ./demand { Status }
 import ./handover { Cause, Event }
+import ./periods { Period, Periods }
 
 pub data SatelliteTotals { handovers_in: Int = 0, handovers_out: Int = 0, peak_slots: Size = 0 }
 
@@ -10,44 +11,20 @@ pub data TerminalTotals {
   time_dropped: Map<Cause, Duration> = Map(),
 }
 
-// How many terminals were dropped at some step in this minute, and how many of those found every
-// satellite in view full.
-pub data Minute { start: Duration, dropped: Size = 0, no_free_slot: Size = 0 }
-
-// The terminals that were dropped in some stretch of time. Each counts only once.
-pub type DroppedTerminals {
-  pub readonly for_any_cause: Set<Size> = Set(),
-  pub readonly with_no_free_slot: Set<Size> = Set(),
-}
-
-pub fn DroppedTerminals.new() -> DroppedTerminals { DroppedTerminals {} }
-
-pub fn DroppedTerminals.add(edit self, terminal: Size, cause: Cause) {
-  @for_any_cause.add(terminal)
-  if cause is :no_free_slot { @with_no_free_slot.add(terminal) }
-}
-
-pub spec fn DroppedTerminals.has(self, terminal: Size, cause: Cause) -> Bool {
-  @for_any_cause.has(terminal) and (cause is :none_in_view or @with_no_free_slot.has(terminal))
-}
+// Only its drops are counted, so it has no other totals.
+pub type Minute = Period<()>
 
 pub type Tally {
   pub readonly satellites: List<SatelliteTotals>,
   pub readonly terminals: List<TerminalTotals>,
-  minutes: List<Minute> = [],  // Only those with a drop.
-  in_last_minute: DroppedTerminals = DroppedTerminals(),
+  minutes: Periods<()> = Periods(),  // Only those with a drop.
 }
-  claim if @minutes.last() is some(minute) {
-    minute.dropped == @in_last_minute.for_any_cause.size
-      and minute.no_free_slot == @in_last_minute.with_no_free_slot.size
-  }
 
 // Whether the terminal counts as dropped for this cause, in the minute of `time` and in the run.
 spec fn Tally.has_counted(self, terminal: Size, cause: Cause, time: Duration) -> Bool {
   terminal < @terminals.size
     and @terminals[terminal].time_dropped.has(cause)
-    and @minutes.last()?.start == time.round_down(1m)
-    and @in_last_minute.has(terminal, cause)
+    and @minutes.has_counted(terminal, cause, time.round_down(1m))
 }
 
 // Whether this event begins one of the terminal's outages.
@@ -59,16 +36,16 @@ spec fn is_new_drop(event: Event, terminal: Int, status: Status) -> Bool {
 // Whether every drop that `earlier` had counted, for a terminal or for a minute, is still counted.
 spec fn Tally.keeps_drops_of(self, earlier: Tally) -> Bool {
   @terminals.size == earlier.terminals.size
-    and @minutes.size >= earlier.minutes.size
+    and @minutes.list.size >= earlier.minutes.list.size
     and every terminal, totals in earlier.terminals {
       every cause: Cause {
         if totals.time_dropped.has(cause) { @terminals[terminal].time_dropped.has(cause) }
       }
     }
-    and every index, minute in earlier.minutes {
-      @minutes[index].start == minute.start
-        and @minutes[index].dropped >= minute.dropped
-        and @minutes[index].no_free_slot >= minute.no_free_slot
+    and every index, minute in earlier.minutes.list {
+      @minutes.list[index].start == minute.start
+        and @minutes.list[index].dropped >= minute.dropped
+        and @minutes.list[index].no_free_slot >= minute.no_free_slot
     }
 }
 
@@ -145,30 +122,22 @@ fn Tally.count_as_dropped(
   }
 
   @terminals[terminal].time_dropped.get_or_insert(cause, 0s) += length
-
-  start = time.round_down(1m)
-  if @minutes.last()?.start != start {
-    @minutes.push(Minute { start })
-    @in_last_minute = DroppedTerminals()
-  }
-
-  @in_last_minute.add(terminal, cause)
-  edit minute = @minutes[@minutes.size - 1]
-  minute.dropped = @in_last_minute.for_any_cause.size
-  minute.no_free_slot = @in_last_minute.with_no_free_slot.size
+  @minutes.enter(time.round_down(1m), totals: ())
+  @minutes.count_drop(terminal, cause)
 }
 
 // Returns up to `count` minutes, with the most dropped terminals first. The earlier wins a tie.
 pub fn Tally.worst_minutes(self, count: Int) -> List<Minute> {
-  claim result.size == min(count, @minutes.size) and every listed in result { @minutes.has(listed) }
+  claim result.size == min(count, @minutes.list.size)
+    and every listed in result { @minutes.list.has(listed) }
   claim every index in 1..result.size { result[index - 1].dropped >= result[index].dropped }
 
   // No minute is left out that's worse than one that's listed.
-  claim every minute in @minutes {
+  claim every minute in @minutes.list {
     result.has(minute) or every listed in result { listed.dropped >= minute.dropped }
   }
 
-  var ranked = @minutes.sorted_by(minute => -minute.dropped)
+  var ranked = @minutes.list.sorted_by(minute => -minute.dropped)
   ranked.truncate(count)
   ranked
 }

@@ -60,7 +60,7 @@ test "going idle ends an outage, and being refused on coming back is a new drop"
 test "a terminal that connects again in the same step still counts as dropped" {
   tally = tally_of([[(0, :connected(0))], [(0, :lost(0, :no_free_slot)), (0, :connected(1))]])
   expect tally.terminals[0].drops == 1 and tally.terminals[0].time_dropped.get(:no_free_slot) == 0s
-  expect tally.worst_minutes(1) == [Minute { start: 0m, dropped: 1, no_free_slot: 1 }]
+  expect tally.worst_minutes(1) == [Minute { start: 0m, dropped: 1, no_free_slot: 1, totals: () }]
 }
 
 test "minutes count each terminal once, and are ranked with the earlier of a tie first" {
@@ -75,9 +75,9 @@ test "minutes count each terminal once, and are ranked with the earlier of a tie
   ])
 
   expect tally.worst_minutes(10) == [
-    Minute { start: 2m, dropped: 3, no_free_slot: 2 },
-    Minute { start: 0m, dropped: 1, no_free_slot: 1 },
-    Minute { start: 3m, dropped: 1, no_free_slot: 0 },
+    Minute { start: 2m, dropped: 3, no_free_slot: 2, totals: () },
+    Minute { start: 0m, dropped: 1, no_free_slot: 1, totals: () },
+    Minute { start: 3m, dropped: 1, no_free_slot: 0, totals: () },
   ]
   expect tally.worst_minutes(2).map(minute => minute.start) == [2m, 0m]
 }
