@@ -17,9 +17,8 @@ None.
 ## Other rules
 
 ### Steps and satellites
-- A run starts with no terminal connected. Steps are at 0, one step, two steps and so on, before the duration ends. Both are whole seconds, and no step is refused for being long.
-- Every satellite has the same number of slots.
-- A satellite that's exactly at the minimum elevation isn't above it. It's rising if it will be higher a second later.
+- A run starts with no terminal connected. Steps are at 0, one step, two steps and so on, before the duration ends. No step is refused for being long.
+- A satellite is rising if it will be higher a second later.
 - A terminal keeps its satellite until the first step at which that's no longer above the minimum elevation. Nobody is moved sooner to make room or to spread the load.
 - With `--min-stay`, a satellite is lasting even if it sets and rises again before that time is up. A terminal doesn't wait for a lasting one's slot to come free later in the step: it takes a short-lived one, and keeps it until it sets.
 
@@ -31,8 +30,7 @@ None.
 
 ### Counting
 - Losing a slot is a drop, and so is getting none on becoming active, at the start or later. Connecting then, or after a drop, isn't a handover. A terminal that gives up and connects again in the same step has a drop that lasts 00:00:00.
-- The cause is "none in view" if the terminal sees no satellite, and otherwise "no free slot". Only "no free slot" makes capacity "run out", even for a drop that lasts 00:00:00, and even if a central planner might have fitted the terminal in.
-- An outage is one drop however long it lasts, and its time is split between the two causes. So a terminal can count under both in the summary.
+- An outage is one drop however long it lasts. Its time is split between "none in view", while the terminal sees no satellite, and "no free slot". So a terminal can count under both in the summary.
 - A minute or an hour counts each terminal that was dropped at some step in it, once, even if the outage began earlier.
 - For availability, each step counts for its length, as it stands once it's settled. So a drop that lasts 00:00:00 loses no time.
 

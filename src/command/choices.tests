@@ -28,6 +28,11 @@ test "a satellite that's only a little lower doesn't tie" {
   expect run_tool(files, "--slots 1 --duration 10s --replay bob") == CommandResult { stdout }
 }
 
+test "a low satellite that's barely rising is preferred to one overhead that's barely setting" {
+  files = [orbits("over,35786,0,0,1\nlow,35786,0,0,-50\n"), terminals("ann,0,0\n")]
+  expect run_tool(files, "--slots 1 --replay ann").stdout.starts_with("00:00:00  connected to low")
+}
+
 test "a satellite that only just lasts is chosen as usual, and kept until it sets" {
   stdout = """
     00:00:00  connected to fast at 66.1°

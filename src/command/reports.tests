@@ -56,6 +56,12 @@ test "capacity holds if terminals are only dropped with no satellite in view" {
   expect report.starts_with("Beam capacity held") and report.contains("with none in view       3\n")
 }
 
+test "capacity holds with no availability at all, if nobody ever sees a satellite" {
+  report = run_tool([orbits(high), terminals("far,10,180\n")], "--slots 1").stdout
+  expect report.starts_with("Beam capacity held")
+    and report.contains("availability         0.00%\n")
+}
+
 test "without --demand, every terminal is active in every hour" {
   stdout = """
     Beam capacity held in 02:00:00
